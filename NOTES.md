@@ -1,0 +1,15 @@
+# Notes
+
+## Open questions about the spec
+- **What is a cost, and which is best?** SPEC.md doesn't say. A cost is an Int, which may be negative, and the lowest total is best. Floats are left out, since a tree's cost has to equal its sum exactly.
+- **May two alternatives of one subproblem share a label?** They're refused. Otherwise two ranked trees of labels could look the same, and a label wouldn't name one choice.
+- **Does "count of solutions" mean all of them, or only the best?** `count` counts all of them, and `count_best` those that tie for best.
+
+## Rules that must always hold
+1. No subproblem is expanded twice, and only those that the goal can reach are expanded at all.
+2. A returned tree solves my recurrence, and its cost is the sum of its alternatives.
+3. No solution is cheaper than the best one, and none that makes a given choice is cheaper than the best one through that choice.
+4. The ranking has every solution once, cheapest first, and the count is exactly how many there are.
+5. A recurrence that depends on itself is refused, and the loop that I'm shown is really in it.
+6. However deep my recurrence or its trees go, nothing overflows the stack.
+7. A number that's too large is never wrapped or clamped into a wrong answer.

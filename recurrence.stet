@@ -1,0 +1,3 @@
+// Takes a dynamic programming recurrence, described once, and answers several questions about it.
+
+pub module
