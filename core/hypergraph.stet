@@ -1,0 +1,42 @@
+// The shape of a recurrence, with numbers in place of the user's subproblems and labels.
+//
+// Subproblems are numbered in the order that they were found, and alternatives in the order that
+// they were added. Everything is in flat lists, so a table of millions takes a few allocations.
+
+// The number of the subproblem that the user asked about.
+pub const goal = 0
+
+pub type Hypergraph {
+  // Subproblem p has the alternatives from alternative_starts[p] up to alternative_starts[p + 1].
+  alternative_starts: List<Size>,
+  pub readonly costs: List<Int>,
+  // Alternative a needs the subproblems in needs[need_starts[a]..need_starts[a + 1]].
+  need_starts: List<Size>,
+  needs: List<Size>,
+}
+
+pub fn Hypergraph.new() -> Hypergraph {
+  Hypergraph { alternative_starts: [0], costs: [], need_starts: [0], needs: [] }
+}
+
+// Adds a need to the alternative that's being built. It may be a subproblem that comes later.
+pub fn Hypergraph.add_need(edit self, problem: Size) { @needs.push(problem) }
+
+// Ends the alternative that's being built, and adds it to the subproblem that's being built.
+pub fn Hypergraph.end_alternative(edit self, cost: Int) {
+  @costs.push(cost)
+  @need_starts.push(@needs.size)
+}
+
+pub fn Hypergraph.end_problem(edit self) { @alternative_starts.push(@costs.size) }
+
+pub fn Hypergraph.problem_count(self) -> Size { @alternative_starts.size - 1 }
+
+pub fn Hypergraph.first_alternative(self, problem: Size) -> Size { @alternative_starts[problem] }
+
+// One past the subproblem's last alternative.
+pub fn Hypergraph.alternatives_end(self, problem: Size) -> Size { @alternative_starts[problem + 1] }
+
+pub fn Hypergraph.needs_of(self, alternative: Size) -> [Size] {
+  @needs[@need_starts[alternative]..@need_starts[alternative + 1]]
+}

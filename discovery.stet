@@ -1,0 +1,103 @@
+// Turns the user's description into a table, by expanding each subproblem that the goal can reach.
+
+part of recurrence
+
+// Collects the ways to solve one subproblem. If none is added, the subproblem has no solution.
+pub type Alternatives<Problem: Key + Copy + Owned, Label: Key + Copy + Owned> {
+  labels: List<Label>,
+  added: List<Added>,
+  needs: List<Problem>,
+}
+
+// An alternative whose needs are in Alternatives.needs[needs_start..needs_end].
+type Added { cost: Int, needs_start: Size, needs_end: Size }
+
+// Adds a way to solve the subproblem: pay `cost`, and solve each of `needs`. A subproblem that's
+// listed twice is solved and paid for twice, and not always in the same way.
+pub fn Alternatives.add(edit self, take label: Label, cost: Int, needs: [Problem] = []) {
+  needs_start = @needs.size
+  @needs.extend(needs)
+  @labels.push(label)
+  @added.push(Added { cost, needs_start, needs_end: @needs.size })
+}
+
+// Two alternatives of one subproblem have the same label. That's refused because different
+// solutions could then have the same tree of labels, and a label wouldn't name one choice.
+pub data RepeatedLabel<Problem, Label> { problem: Problem, label: Label }
+
+RepeatedLabel<Problem: Shown, Label: Shown> is Shown {
+  fn text(self) -> Text {
+    "subproblem {@problem} has two alternatives labeled {@label}"
+  }
+}
+
+type Table<Problem: Key + Copy + Owned, Label: Key + Copy + Owned> {
+  // A subproblem's number is its position in this map.
+  problems: Map<Problem, ()>,
+  // The label of each alternative, by its number.
+  labels: List<Label>,
+  shape: Hypergraph,
+}
+
+// The map of subproblems is also the queue of a breadth-first search, so there's no recursion, and
+// a subproblem that many others need still has just one turn.
+fn discover<Problem: Key + Copy + Owned, Label: Key + Copy + Owned, E>(
+  goal: Problem,
+  expand: fn(Problem, edit Alternatives<Problem, Label>) fails E,
+) -> Table<Problem, Label> fails RepeatedLabel<Problem, Label> | E {
+  var table = Table<Problem, Label> { problems: Map(), labels: [], shape: Hypergraph.new() }
+  var alternatives = Alternatives<Problem, Label> { labels: [], added: [], needs: [] }
+  table.problems[goal] = ()
+
+  var next = 0
+  while next < table.problems.size {
+    problem = table.problems.key_at(next)
+    expand(problem, edit alternatives)
+    if first_repeat(alternatives.labels) is some(label) {
+      fail RepeatedLabel<Problem, Label> { problem, label }
+    }
+
+    table.add_problem(edit alternatives)
+    next += 1
+  }
+
+  table
+}
+
+// Gives the next subproblem these alternatives, and leaves them empty to be used again.
+fn Table.add_problem(edit self, edit alternatives: Alternatives<Problem, Label>) {
+  for added in alternatives.added {
+    for need in alternatives.needs[added.needs_start..added.needs_end] {
+      @shape.add_need(@problems.position_or_insert(need, ()))
+    }
+
+    @shape.end_alternative(added.cost)
+  }
+
+  @shape.end_problem()
+  @labels.extend(alternatives.labels)
+  alternatives.labels.clear()
+  alternatives.added.clear()
+  alternatives.needs.clear()
+}
+
+// Up to this many labels, comparing each pair is quicker than building a Set.
+const few_labels = 16
+
+fn first_repeat<Label: Key + Copy + Owned>(labels: [Label]) -> Label? {
+  if labels.size <= few_labels {
+    for at, label in labels {
+      if labels[..at].has(label) { return label }
+    }
+
+    return none
+  }
+
+  var seen = Set<Label>()
+  seen.reserve(labels.size)
+  for label in labels {
+    if not seen.add(label) { return label }
+  }
+
+  none
+}
