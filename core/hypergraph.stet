@@ -3,6 +3,8 @@
 // Subproblems are numbered in the order that they were found, and alternatives in the order that
 // they were added. Everything is in flat lists, so a table of millions takes a few allocations.
 
+import graph { Graph }
+
 // The number of the subproblem that the user asked about.
 pub const goal = 0
 
@@ -39,4 +41,15 @@ pub fn Hypergraph.alternatives_end(self, problem: Size) -> Size { @alternative_s
 
 pub fn Hypergraph.needs_of(self, alternative: Size) -> [Size] {
   @needs[@need_starts[alternative]..@need_starts[alternative + 1]]
+}
+
+// Returns every subproblem, each after all that it needs.
+pub fn Hypergraph.bottom_up_order(self) -> List<u32> fails graph.Cycle {
+  dependencies = Graph.filled_by(@problem_count(), (edit edges, problem) => {
+    for alternative in @first_alternative(problem)..@alternatives_end(problem) {
+      for need in @needs_of(alternative) { edges.add(need) }
+    }
+  })
+
+  dependencies.reverse_toposort()
 }

@@ -1,0 +1,59 @@
+// Small random recurrences, and slow, obvious answers about them that use none of the package's
+// code.
+
+import random
+import recurrence { Alternatives, Solutions }
+
+pub data Way { label: Int, cost: Int, needs: List<Int> }
+
+// The ways to solve each subproblem, by its number. The goal is 0.
+pub data Model { ways: List<List<Way>> }
+
+// Any subproblem may need any other, so many of these have loops.
+pub fn tangled(seed: u32) -> Model {
+  var rng = random.new(seed)
+  size = 1 + rng.below(7)
+  Model { ways: List.filled_by(size, _ => random_ways(edit rng, 0, size)) }
+}
+
+// The costs are close together, so that ties are common. Some subproblems get no way at all.
+fn random_ways(edit rng: random.Rng, lowest_need: Int, size: Int) -> List<Way> {
+  var ways = List<Way>()
+  for position in 0..[0, 1, 1, 2, 2, 2, 3, 3][rng.below(8)] {
+    need_count = if lowest_need < size { [0, 1, 1, 1, 2, 2, 3][rng.below(7)] } else { 0 }
+    needs = List.filled_by(need_count, _ => lowest_need + rng.below(size - lowest_need))
+    ways.push(Way { label: 10 - position, cost: rng.below(7) - 3, needs })
+  }
+
+  ways
+}
+
+pub fn Model.expand(self, problem: Int, edit alternatives: Alternatives<Int, Int>) {
+  for way in @ways[problem] { alternatives.add(way.label, way.cost, way.needs) }
+}
+
+pub fn Model.solve(self) -> Solutions<Int, Int> {
+  recurrence.solve<Int, Int>(0, (problem, edit alternatives) => @expand(problem, edit alternatives))
+}
+
+pub fn Model.needs(self, problem: Int, need: Int) -> Bool {
+  @ways[problem].any(way => way.needs.has(need))
+}
+
+// The subproblems that are one or more steps from `start`.
+pub fn Model.below(self, start: Int) -> Set<Int> {
+  var found = Set<Int>()
+  for _ in @ways {
+    for problem, ways in @ways {
+      if problem == start or found.has(problem) {
+        for way in ways { found.extend(way.needs) }
+      }
+    }
+  }
+
+  found
+}
+
+pub fn Model.reachable(self) -> Set<Int> { @below(0).union(Set.of([0])) }
+
+pub fn Model.has_loop(self) -> Bool { @reachable().any(problem => @below(problem).has(problem)) }
