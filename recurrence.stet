@@ -4,12 +4,14 @@ pub module
 
 part discovery
 
+import ./core/cheapest { Cheapest }
 import ./core/hypergraph { Hypergraph }
 
 // Every solution of a recurrence, held as the table of its subproblems.
 pub type Solutions<Problem: Key + Copy + Owned, Label: Key + Copy + Owned> {
   table: Table<Problem, Label>,
   bottom_up: List<u32>,
+  best_of: List<Cheapest?>,
 }
 
 // The recurrence depends on itself. Each of these subproblems has an alternative that needs the
@@ -25,19 +27,36 @@ Loop<Problem: Shown> is Shown {
   }
 }
 
+// The cost of a solution of this subproblem doesn't fit in an Int.
+pub data CostOverflow<Problem> { problem: Problem }
+
+CostOverflow<Problem: Shown> is Shown {
+  fn text(self) -> Text {
+    "the cost of solving subproblem {@problem} doesn't fit in an Int"
+  }
+}
+
 // Finds every subproblem that `goal` depends on, and calls `expand` once for each, to add its
 // alternatives. If `expand` fails, the search stops there and passes the failure on.
 pub fn solve<Problem: Key + Copy + Owned, Label: Key + Copy + Owned, E>(
   goal: Problem,
   expand: fn(Problem, edit Alternatives<Problem, Label>) fails E,
-) -> Solutions<Problem, Label> fails RepeatedLabel<Problem, Label> | Loop<Problem> | E {
+) -> Solutions<Problem, Label>
+    fails RepeatedLabel<Problem, Label> | Loop<Problem> | CostOverflow<Problem> | E {
   table = discover(goal, expand)
   bottom_up = table.shape.bottom_up_order() catch cycle {
     fail Loop<Problem> { problems: cycle.nodes.map(number => table.problems.key_at(number)) }
   }
 
-  Solutions { table, bottom_up }
+  best_of = cheapest.find_all(table.shape, bottom_up) catch e {
+    fail CostOverflow<Problem> { problem: table.problems.key_at(e.problem) }
+  }
+
+  Solutions { table, bottom_up, best_of }
 }
+
+// The lowest cost of any solution, or none if there's no solution.
+pub fn Solutions.best_cost(self) -> Int? { @best_of[hypergraph.goal]?.cost }
 
 // The subproblems in the order that they were expanded, which starts with the goal.
 pub fn Solutions.problems(self) -> List<Problem> { @table.problems.keys() }

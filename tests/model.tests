@@ -16,6 +16,26 @@ pub fn tangled(seed: u32) -> Model {
   Model { ways: List.filled_by(size, _ => random_ways(edit rng, 0, size)) }
 }
 
+// A subproblem only needs later ones, and there are few enough solutions to list them all.
+pub fn layered(seed: u32) -> Model {
+  var rng = random.new(seed)
+  loop {
+    size = 2 + rng.below(6)
+    model = Model { ways: List.filled_by(size, n => random_ways(edit rng, n + 1, size)) }
+    if List.filled_by(size, n => n).all(problem => model.rough_count(problem) <= 300.0) {
+      return model
+    }
+  }
+}
+
+fn Model.rough_count(self, problem: Int) -> F64 {
+  @ways[problem].sum(way => {
+    var product = 1.0
+    for need in way.needs { product *= @rough_count(need) }
+    product
+  })
+}
+
 // The costs are close together, so that ties are common. Some subproblems get no way at all.
 fn random_ways(edit rng: random.Rng, lowest_need: Int, size: Int) -> List<Way> {
   var ways = List<Way>()
@@ -57,3 +77,24 @@ pub fn Model.below(self, start: Int) -> Set<Int> {
 pub fn Model.reachable(self) -> Set<Int> { @below(0).union(Set.of([0])) }
 
 pub fn Model.has_loop(self) -> Bool { @reachable().any(problem => @below(problem).has(problem)) }
+
+// A tree, as the (subproblem, label) pairs of its choices, each before those of its needs.
+pub data Solution { choices: List<(Int, Int)>, cost: Int }
+
+// Lists every solution of a subproblem.
+pub fn Model.solutions(self, problem: Int = 0) -> List<Solution> {
+  var all = List<Solution>()
+  for way in @ways[problem] {
+    var partial: List<Solution> = [Solution { choices: [(problem, way.label)], cost: way.cost }]
+    for need in way.needs {
+      endings = @solutions(need)
+      partial = partial.flat_map(start => endings.map(ending => {
+        Solution { choices: start.choices + ending.choices, cost: start.cost + ending.cost }
+      }))
+    }
+
+    all.append(partial)
+  }
+
+  all
+}
