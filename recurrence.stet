@@ -2,10 +2,18 @@
 
 pub module
 
-part discovery
+part assembly, discovery
 
 import ./core/cheapest { Cheapest }
+import ./core/derivation { Derivation, Pick }
 import ./core/hypergraph { Hypergraph }
+import ./core/tree { Forest }
+
+// One solution, as a tree of the alternatives that it chooses.
+pub type Tree<Problem: Owned, Label: Owned> = tree.Tree<Problem, Label>
+
+// An iterator over a tree's subtrees.
+pub type Walk<Problem: Owned, Label: Owned> = tree.Walk<Problem, Label>
 
 // Every solution of a recurrence, held as the table of its subproblems.
 pub type Solutions<Problem: Key + Copy + Owned, Label: Key + Copy + Owned> {
@@ -57,6 +65,15 @@ pub fn solve<Problem: Key + Copy + Owned, Label: Key + Copy + Owned, E>(
 
 // The lowest cost of any solution, or none if there's no solution.
 pub fn Solutions.best_cost(self) -> Int? { @best_of[hypergraph.goal]?.cost }
+
+// The cheapest solution, or none if there's no solution. Where a subproblem's alternatives tie, it
+// uses the one that was added first.
+pub fn Solutions.best(self) -> Tree<Problem, Label>? {
+  if @best_cost() is none { return none }
+  @assemble(0, pick => derivation.cheapest_of(@table.shape, @best_of, pick.problem)) catch _ {
+    panic("solve has checked that every cheapest cost fits")
+  }
+}
 
 // The subproblems in the order that they were expanded, which starts with the goal.
 pub fn Solutions.problems(self) -> List<Problem> { @table.problems.keys() }

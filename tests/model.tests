@@ -2,7 +2,7 @@
 // code.
 
 import random
-import recurrence { Alternatives, Solutions }
+import recurrence { Alternatives, Solutions, Tree }
 
 pub data Way { label: Int, cost: Int, needs: List<Int> }
 
@@ -97,4 +97,23 @@ pub fn Model.solutions(self, problem: Int = 0) -> List<Solution> {
   }
 
   all
+}
+
+// Reads a tree by plain recursion, and expects each of its subtrees to follow the recurrence and to
+// cost the sum of its alternatives.
+pub fn Model.checked(self, tree: Tree<Int, Int>, problem: Int = 0) -> Solution {
+  way = @ways[problem].first_where(each => each.label == tree.label()) else panic("no such label")
+  children = tree.children()
+  expect tree.problem() == problem and tree.own_cost() == way.cost
+  expect children.size == way.needs.size
+
+  var whole = Solution { choices: [(problem, way.label)], cost: way.cost }
+  for at, child in children {
+    below = @checked(child, way.needs[at])
+    whole.choices.extend(below.choices)
+    whole.cost += below.cost
+  }
+
+  expect tree.cost() == whole.cost
+  whole
 }

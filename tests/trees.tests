@@ -1,0 +1,66 @@
+import recurrence { Solutions }
+import ./model
+
+// The ways to multiply a chain of matrices. A label names a matrix, or where a product is split.
+fn chain(sizes: [Int]) -> Solutions<(Int, Int), Text> {
+  recurrence.solve<(Int, Int), Text>((0, sizes.size - 1), ((low, high), edit ways) => {
+    if high == low + 1 { ways.add("M{low}", 0) }
+    for mid in low + 1..high {
+      ways.add("at{mid}", sizes[low] * sizes[mid] * sizes[high], [(low, mid), (mid, high)])
+    }
+  })
+}
+
+test "the textbook matrix chain gets the textbook's tree" {
+  best = try chain([30, 35, 15, 5, 10, 20, 25]).best()
+  expect best.cost() == 15_125 and best.own_cost() == 30 * 5 * 25
+  expect "{best}" == "at3(at1(M0, at2(M1, M2)), at5(at4(M3, M4), M5))"
+  expect best.children().map(child => child.problem()) == [(0, 3), (3, 6)]
+  expect best.labels().join(" ") == "at3 at1 M0 at2 M1 M2 at5 at4 M3 M4 M5"
+}
+
+test "a tie goes to the alternative that was added first" {
+  expect "{try chain([2, 2, 2, 2]).best()}" == "at1(M0, at2(M1, M2))"
+}
+
+test "the best tree follows the recurrence, and no solution is cheaper" (seed: u32) {
+  sample = model.layered(seed)
+  all = sample.solutions()
+  best = sample.solve().best() else {
+    expect all.is_empty()
+    return
+  }
+
+  found = sample.checked(best)
+  expect all.has(found) and all.all(other => other.cost >= found.cost)
+  expect best.walk().map(subtree => (subtree.problem(), subtree.label())) == found.choices
+}
+
+test "trees are equal when their choices and costs are, wherever they came from" {
+  left = (try chain([30, 35, 15, 5, 10, 20, 25]).best()).children()[0]
+  expect left == try chain([30, 35, 15, 5]).best()
+  expect left != try chain([30, 35, 15, 6]).best()
+  expect left != try chain([30, 35, 15]).best()
+}
+
+test "a tree with 2^100 leaves is built and compared at once" {
+  solutions = recurrence.solve<Int, Text>(100, (n, edit ways) => {
+    if n == 0 { ways.add("leaf", 0) } else { ways.add("pair", 0, [n - 1, n - 1]) }
+  })
+
+  best = try solutions.best()
+  expect best.children()[0] == (try solutions.best()).children()[1]
+  expect best.walk().get(100)?.label() == "leaf"
+}
+
+test "a tree that's 200,000 deep is built, walked, compared, shown and freed" {
+  depth = 200_000
+  solutions = recurrence.solve<Int, Text>(depth, (n, edit ways) => {
+    if n == 0 { ways.add("z", 0) } else { ways.add("s", 2, [n - 1]) }
+  })
+
+  best = try solutions.best()
+  expect best.cost() == 2 * depth and best.labels().size == depth + 1
+  expect best == try solutions.best()
+  expect "{best}" == "s(".repeat(depth) + "z" + ")".repeat(depth)
+}
