@@ -39,6 +39,13 @@ type Table<Problem: Key + Copy + Owned, Label: Key + Copy + Owned> {
   shape: Hypergraph,
 }
 
+fn Table.find_step(self, problem: Problem, label: Label) -> Step? {
+  number = try @problems.position(problem)
+  first = @shape.first_alternative(number)
+  offset = try @labels[first..@shape.alternatives_end(number)].find(label)
+  Step { problem: number, alternative: first + offset }
+}
+
 // The map of subproblems is also the queue of a breadth-first search, so there's no recursion, and
 // a subproblem that many others need still has just one turn.
 fn discover<Problem: Key + Copy + Owned, Label: Key + Copy + Owned, E>(

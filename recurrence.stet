@@ -7,6 +7,7 @@ part assembly, discovery
 import ./core/cheapest { Cheapest }
 import ./core/derivation { Derivation, Pick }
 import ./core/hypergraph { Hypergraph }
+import ./core/routes { Route, Step }
 import ./core/tree { Forest }
 
 // One solution, as a tree of the alternatives that it chooses.
@@ -20,6 +21,7 @@ pub type Solutions<Problem: Key + Copy + Owned, Label: Key + Copy + Owned> {
   table: Table<Problem, Label>,
   bottom_up: List<u32>,
   best_of: List<Cheapest?>,
+  route_to: List<Route?>,
 }
 
 // The recurrence depends on itself. Each of these subproblems has an alternative that needs the
@@ -60,7 +62,8 @@ pub fn solve<Problem: Key + Copy + Owned, Label: Key + Copy + Owned, E>(
     fail CostOverflow<Problem> { problem: table.problems.key_at(e.problem) }
   }
 
-  Solutions { table, bottom_up, best_of }
+  route_to = routes.find_all(table.shape, best_of, bottom_up)
+  Solutions { table, bottom_up, best_of, route_to }
 }
 
 // The lowest cost of any solution, or none if there's no solution.
@@ -73,6 +76,48 @@ pub fn Solutions.best(self) -> Tree<Problem, Label>? {
   @assemble(0, pick => derivation.cheapest_of(@table.shape, @best_of, pick.problem)) catch _ {
     panic("solve has checked that every cheapest cost fits")
   }
+}
+
+// The cheapest solution that chooses `label` for `problem` at least once, or none if no solution
+// does. If `best` makes that choice, this is the same tree.
+pub fn Solutions.best_through(self, problem: Problem, label: Label) -> Tree<Problem, Label>?
+    fails CostOverflow<Problem> {
+  step = try @table.find_step(problem, label)
+  if @extra_cost_of(step) is none { return none }
+  chain = routes.detour(@table.shape, @route_to, step)
+  @assemble(routes.detour_version, pick => {
+    if pick.version == routes.detour_version { return chain[pick.problem] }
+    derivation.cheapest_of(@table.shape, @best_of, pick.problem)
+  })
+}
+
+// How much more `best_through` costs than `best`, without building either. The gap between two
+// costs may not fit in an Int.
+pub fn Solutions.extra_cost(self, problem: Problem, label: Label) -> i128? {
+  @extra_cost_of(try @table.find_step(problem, label))
+}
+
+// An alternative, and the extra cost of insisting on it, which is none if no solution chooses it.
+pub data Choice<Label> { label: Label, own_cost: Int, extra_cost: i128? }
+
+// A subproblem's alternatives, in the order that they were added. It's empty for a subproblem that
+// the goal can't reach.
+pub fn Solutions.choices(self, problem: Problem) -> List<Choice<Label>> {
+  var choices = List<Choice<Label>>()
+  number = @table.problems.position(problem) else return choices
+  for alternative in @table.shape.first_alternative(number)..@table.shape.alternatives_end(number) {
+    choices.push(Choice<Label> {
+      label: @table.labels[alternative],
+      own_cost: @table.shape.costs[alternative],
+      extra_cost: @extra_cost_of(Step { problem: number, alternative }),
+    })
+  }
+
+  choices
+}
+
+fn Solutions.extra_cost_of(self, step: Step) -> i128? {
+  routes.through(@table.shape, @best_of, @route_to, step)?.extra_cost
 }
 
 // The subproblems in the order that they were expanded, which starts with the goal.
