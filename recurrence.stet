@@ -4,8 +4,10 @@ pub module
 
 part assembly, discovery
 
+import big { Nat }
 import ./core/cheapest { Cheapest }
 import ./core/derivation { Derivation, Pick }
+import ./core/evaluation
 import ./core/hypergraph { Hypergraph }
 import ./core/routes { Route, Step }
 import ./core/tree { Forest }
@@ -118,6 +120,49 @@ pub fn Solutions.choices(self, problem: Problem) -> List<Choice<Label>> {
 
 fn Solutions.extra_cost_of(self, step: Step) -> i128? {
   routes.through(@table.shape, @best_of, @route_to, step)?.extra_cost
+}
+
+// How many solutions there are, exactly. The number's size can double with each level of a
+// recurrence that branches, so for a huge one, use `evaluate` to count by a modulus.
+pub fn Solutions.count(self) -> Nat { @count_where(step => @extra_cost_of(step) is not none) }
+
+// How many solutions tie for the best cost.
+pub fn Solutions.count_best(self) -> Nat { @count_where(step => @extra_cost_of(step) == 0) }
+
+fn Solutions.count_where(self, is_included: fn(Step) -> Bool) -> Nat {
+  evaluation.evaluate<Nat>(
+    @table.shape,
+    @bottom_up,
+    is_included,
+    _ => Nat.from_u64(1),
+    (a, b) => a.mul(b),
+    (a, b) => a.add(b),
+  ) else Nat.zero()
+}
+
+// Answers a question of your own. A solution's value is the product of its alternatives' weights,
+// and this returns the sum of those values, or none if there's no solution.
+//
+// `weigh` is given an alternative's subproblem, label and own cost, once for each alternative that
+// some solution chooses. Both operations have to be associative, `plus` has to be commutative, and
+// `times` has to distribute over it. A product is taken in the order of `Tree.walk`.
+pub fn Solutions.evaluate<Problem: Key + Copy + Owned, Label: Key + Copy + Owned, Value: Owned, E>(
+  self,
+  weigh: fn(Problem, Label, Int) -> Value fails E,
+  times: fn(take Value, Value) -> Value fails E,
+  plus: fn(take Value, Value) -> Value fails E,
+) -> Value? fails E {
+  evaluation.evaluate(
+    @table.shape,
+    @bottom_up,
+    step => @extra_cost_of(step) is not none,
+    step => {
+      problem = @table.problems.key_at(step.problem)
+      weigh(problem, @table.labels[step.alternative], @table.shape.costs[step.alternative])
+    },
+    times,
+    plus,
+  )
 }
 
 // The subproblems in the order that they were expanded, which starts with the goal.

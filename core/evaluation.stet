@@ -1,0 +1,56 @@
+// Adds up a value over all solutions, in one pass over the table.
+
+import ./hypergraph { Hypergraph }
+import ./routes { Step }
+
+// Returns the sum, over the solutions that take only included steps, of the product of their steps'
+// weights, or none if there are no such solutions. Every subproblem that an included step needs has
+// to have an included step of its own.
+//
+// A value is freed after its last use. Exact counts can have thousands of digits each, so keeping
+// them all would take far more memory than the table does.
+pub fn evaluate<Value: Owned, E>(
+  shape: Hypergraph,
+  bottom_up: [u32],
+  is_included: fn(Step) -> Bool,
+  weigh: fn(Step) -> Value fails E,
+  times: fn(take Value, Value) -> Value fails E,
+  plus: fn(take Value, Value) -> Value fails E,
+) -> Value? fails E {
+  var uses_left = count_uses(shape, is_included)
+  var values = List<Value?>.filled_by(shape.problem_count(), _ => none)
+  for problem in bottom_up {
+    var sum: Value? = none
+    for alternative in shape.first_alternative(problem)..shape.alternatives_end(problem) {
+      step = Step { problem, alternative }
+      if not is_included(step) { continue }
+
+      var product = weigh(step)
+      for need in shape.needs_of(alternative) {
+        value = values[need] else panic("a need is evaluated before its uses")
+        product = times(product, value)
+        uses_left[need] -= 1
+        if uses_left[need] == 0 { values[need] = none }
+      }
+
+      sum = if sum.take() is some(earlier) { plus(earlier, product) } else { product }
+    }
+
+    values[problem] = sum
+  }
+
+  values[hypergraph.goal].take()
+}
+
+// How many times each subproblem is needed by an included step.
+fn count_uses(shape: Hypergraph, is_included: fn(Step) -> Bool) -> List<Int> {
+  var uses = List.filled(shape.problem_count(), 0)
+  for problem in 0..shape.problem_count() {
+    for alternative in shape.first_alternative(problem)..shape.alternatives_end(problem) {
+      if not is_included(Step { problem, alternative }) { continue }
+      for need in shape.needs_of(alternative) { uses[need] += 1 }
+    }
+  }
+
+  uses
+}
