@@ -9,6 +9,7 @@ import ./core/cheapest { Cheapest }
 import ./core/derivation { Derivation, Pick }
 import ./core/evaluation
 import ./core/hypergraph { Hypergraph }
+import ./core/ranks { Ranks }
 import ./core/routes { Route, Step }
 import ./core/tree { Forest }
 
@@ -77,6 +78,40 @@ pub fn Solutions.best(self) -> Tree<Problem, Label>? {
   if @best_cost() is none { return none }
   @assemble(0, pick => derivation.cheapest_of(@table.shape, @best_of, pick.problem)) catch _ {
     panic("solve has checked that every cheapest cost fits")
+  }
+}
+
+// The `limit` cheapest solutions, or all of them if there are fewer, in the order of `ranked`.
+pub fn Solutions.top(self, limit: Size) -> List<Tree<Problem, Label>> fails CostOverflow<Problem> {
+  var trees = List<Tree<Problem, Label>>(), ranking = @ranked()
+  while trees.size < limit and ranking.next() is some(next) { trees.push(next) }
+  trees
+}
+
+// Every solution once, from the cheapest up, starting with `best`. Each is only worked out when
+// it's asked for, so a loop can run until it finds one that it likes.
+pub fn Solutions.ranked(self) -> Ranking<Problem, Label> {
+  Ranking { solutions: self, ranks: Ranks.new(), next_rank: 0 }
+}
+
+pub type Ranking<Problem: Key + Copy + Owned, Label: Key + Copy + Owned> {
+  solutions: read Solutions<Problem, Label>,
+  ranks: Ranks,
+  next_rank: Size,
+}
+
+pub Ranking<Problem, Label> is Iterator {
+  // After a failure it stays where it was, so that no solution is skipped unnoticed.
+  fn next(edit self) -> Tree<Problem, Label>? fails CostOverflow<Problem> {
+    shape = @solutions.table.shape
+    best_of = @solutions.best_of
+    if @solutions.best_cost() is none or not @ranks.reach(shape, best_of, @next_rank) {
+      return none
+    }
+
+    found = @solutions.assemble(@next_rank, pick => @ranks.derive(shape, best_of, pick))
+    @next_rank += 1
+    found
   }
 }
 
