@@ -7,7 +7,7 @@ type Unfinished { pick: Pick, derivation: Derivation, children: List<Size> }
 
 // Builds the tree for one version of the goal. `derive` says what each version is made of.
 fn Solutions.assemble(self, version: Size, derive: fn(Pick) -> Derivation) -> Tree<Problem, Label>
-    fails CostOverflow<Problem> {
+    fails CostOverflow {
   start = Pick { problem: hypergraph.goal, version }
   var forest = Forest<Problem, Label>.new(), built = Map<Pick, Size>()
   var stack: List<Unfinished> = [
@@ -39,10 +39,10 @@ fn Solutions.next_missing(self, edit subtree: Unfinished, built: Map<Pick, Size>
 }
 
 fn Solutions.add_node(self, edit forest: Forest<Problem, Label>, take subtree: Unfinished) -> Size
-    fails CostOverflow<Problem> {
+    fails CostOverflow {
   problem = @table.problems.key_at(subtree.pick.problem)
   alternative = subtree.derivation.alternative
   own_cost = @table.shape.costs[alternative]
   forest.add(problem, @table.labels[alternative], own_cost, take subtree.children)
-    else fail CostOverflow<Problem> { problem }
+    else fail CostOverflow { problem: "{problem}" }
 }

@@ -3,7 +3,7 @@
 part of recurrence
 
 // Collects the ways to solve one subproblem. If none is added, the subproblem has no solution.
-pub type Alternatives<Problem: Key + Copy + Owned, Label: Key + Copy + Owned> {
+pub type Alternatives<Problem: Copy + Owned, Label: Owned> {
   labels: List<Label>,
   added: List<Added>,
   needs: List<Problem>,
@@ -23,15 +23,15 @@ pub fn Alternatives.add(edit self, take label: Label, cost: Int, needs: [Problem
 
 // Two alternatives of one subproblem have the same label. That's refused because different
 // solutions could then have the same tree of labels, and a label wouldn't name one choice.
-pub data RepeatedLabel<Problem, Label> { problem: Problem, label: Label }
+pub data RepeatedLabel { problem: Text, label: Text }
 
-RepeatedLabel<Problem: Shown, Label: Shown> is Shown {
+RepeatedLabel is Shown {
   fn text(self) -> Text {
     "subproblem {@problem} has two alternatives labeled {@label}"
   }
 }
 
-type Table<Problem: Key + Copy + Owned, Label: Key + Copy + Owned> {
+type Table<Problem: Key + Copy + Owned + Shown, Label: Key + Copy + Owned + Shown> {
   // A subproblem's number is its position in this map.
   problems: Map<Problem, ()>,
   // The label of each alternative, by its number.
@@ -48,10 +48,10 @@ fn Table.find_step(self, problem: Problem, label: Label) -> Step? {
 
 // The map of subproblems is also the queue of a breadth-first search, so there's no recursion, and
 // a subproblem that many others need still has just one turn.
-fn discover<Problem: Key + Copy + Owned, Label: Key + Copy + Owned, E>(
+fn discover<Problem: Key + Copy + Owned + Shown, Label: Key + Copy + Owned + Shown, E>(
   goal: Problem,
   expand: fn(Problem, edit Alternatives<Problem, Label>) fails E,
-) -> Table<Problem, Label> fails RepeatedLabel<Problem, Label> | E {
+) -> Table<Problem, Label> fails RepeatedLabel | E {
   var table = Table<Problem, Label> { problems: Map(), labels: [], shape: Hypergraph.new() }
   var alternatives = Alternatives<Problem, Label> { labels: [], added: [], needs: [] }
   table.problems[goal] = ()
@@ -61,7 +61,7 @@ fn discover<Problem: Key + Copy + Owned, Label: Key + Copy + Owned, E>(
     problem = table.problems.key_at(next)
     expand(problem, edit alternatives)
     if first_repeat(alternatives.labels) is some(label) {
-      fail RepeatedLabel<Problem, Label> { problem, label }
+      fail RepeatedLabel { problem: "{problem}", label: "{label}" }
     }
 
     table.add_problem(edit alternatives)

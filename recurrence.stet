@@ -20,30 +20,31 @@ pub type Tree<Problem: Owned, Label: Owned> = tree.Tree<Problem, Label>
 pub type Walk<Problem: Owned, Label: Owned> = tree.Walk<Problem, Label>
 
 // Every solution of a recurrence, held as the table of its subproblems.
-pub type Solutions<Problem: Key + Copy + Owned, Label: Key + Copy + Owned> {
+pub type Solutions<Problem: Key + Copy + Owned + Shown, Label: Key + Copy + Owned + Shown> {
   table: Table<Problem, Label>,
   bottom_up: List<u32>,
   best_of: List<Cheapest?>,
   route_to: List<Route?>,
 }
 
+// A failure holds its subproblems as text. If it were generic, a function that solves two kinds of
+// recurrence couldn't pass both of their failures on.
+
 // The recurrence depends on itself. Each of these subproblems has an alternative that needs the
 // next, and the last has one that needs the first.
-pub data Loop<Problem> { problems: List<Problem> }
+pub data Loop { problems: List<Text> }
 
-Loop<Problem: Shown> is Shown {
+Loop is Shown {
   fn text(self) -> Text {
-    var path = ""
-    for problem in @problems { path.add("{problem} -> ") }
-    if @problems.first() is some(first) { path.add("{first}") }
-    "the recurrence depends on itself: {path}"
+    circle = @problems + @problems.first_items(1)
+    "the recurrence depends on itself: {circle.join(" -> ")}"
   }
 }
 
 // The cost of a solution of this subproblem doesn't fit in an Int.
-pub data CostOverflow<Problem> { problem: Problem }
+pub data CostOverflow { problem: Text }
 
-CostOverflow<Problem: Shown> is Shown {
+CostOverflow is Shown {
   fn text(self) -> Text {
     "the cost of solving subproblem {@problem} doesn't fit in an Int"
   }
@@ -51,18 +52,17 @@ CostOverflow<Problem: Shown> is Shown {
 
 // Finds every subproblem that `goal` depends on, and calls `expand` once for each, to add its
 // alternatives. If `expand` fails, the search stops there and passes the failure on.
-pub fn solve<Problem: Key + Copy + Owned, Label: Key + Copy + Owned, E>(
+pub fn solve<Problem: Key + Copy + Owned + Shown, Label: Key + Copy + Owned + Shown, E>(
   goal: Problem,
   expand: fn(Problem, edit Alternatives<Problem, Label>) fails E,
-) -> Solutions<Problem, Label>
-    fails RepeatedLabel<Problem, Label> | Loop<Problem> | CostOverflow<Problem> | E {
+) -> Solutions<Problem, Label> fails RepeatedLabel | Loop | CostOverflow | E {
   table = discover(goal, expand)
   bottom_up = table.shape.bottom_up_order() catch cycle {
-    fail Loop<Problem> { problems: cycle.nodes.map(number => table.problems.key_at(number)) }
+    fail Loop { problems: cycle.nodes.map(number => "{table.problems.key_at(number)}") }
   }
 
   best_of = cheapest.find_all(table.shape, bottom_up) catch e {
-    fail CostOverflow<Problem> { problem: table.problems.key_at(e.problem) }
+    fail CostOverflow { problem: "{table.problems.key_at(e.problem)}" }
   }
 
   route_to = routes.find_all(table.shape, best_of, bottom_up)
@@ -82,7 +82,7 @@ pub fn Solutions.best(self) -> Tree<Problem, Label>? {
 }
 
 // The `limit` cheapest solutions, or all of them if there are fewer, in the order of `ranked`.
-pub fn Solutions.top(self, limit: Size) -> List<Tree<Problem, Label>> fails CostOverflow<Problem> {
+pub fn Solutions.top(self, limit: Size) -> List<Tree<Problem, Label>> fails CostOverflow {
   var trees = List<Tree<Problem, Label>>(), ranking = @ranked()
   while trees.size < limit and ranking.next() is some(next) { trees.push(next) }
   trees
@@ -94,7 +94,7 @@ pub fn Solutions.ranked(self) -> Ranking<Problem, Label> {
   Ranking { solutions: self, ranks: Ranks.new(), next_rank: 0 }
 }
 
-pub type Ranking<Problem: Key + Copy + Owned, Label: Key + Copy + Owned> {
+pub type Ranking<Problem: Key + Copy + Owned + Shown, Label: Key + Copy + Owned + Shown> {
   solutions: read Solutions<Problem, Label>,
   ranks: Ranks,
   next_rank: Size,
@@ -102,7 +102,7 @@ pub type Ranking<Problem: Key + Copy + Owned, Label: Key + Copy + Owned> {
 
 pub Ranking<Problem, Label> is Iterator {
   // After a failure it stays where it was, so that no solution is skipped unnoticed.
-  fn next(edit self) -> Tree<Problem, Label>? fails CostOverflow<Problem> {
+  fn next(edit self) -> Tree<Problem, Label>? fails CostOverflow {
     shape = @solutions.table.shape
     best_of = @solutions.best_of
     if @solutions.best_cost() is none or not @ranks.reach(shape, best_of, @next_rank) {
@@ -118,7 +118,7 @@ pub Ranking<Problem, Label> is Iterator {
 // The cheapest solution that chooses `label` for `problem` at least once, or none if no solution
 // does. If `best` makes that choice, this is the same tree.
 pub fn Solutions.best_through(self, problem: Problem, label: Label) -> Tree<Problem, Label>?
-    fails CostOverflow<Problem> {
+    fails CostOverflow {
   step = try @table.find_step(problem, label)
   if @extra_cost_of(step) is none { return none }
   chain = routes.detour(@table.shape, @route_to, step)
@@ -181,7 +181,7 @@ fn Solutions.count_where(self, is_included: fn(Step) -> Bool) -> Nat {
 // `weigh` is given an alternative's subproblem, label and own cost, once for each alternative that
 // some solution chooses. Both operations have to be associative, `plus` has to be commutative, and
 // `times` has to distribute over it. A product is taken in the order of `Tree.walk`.
-pub fn Solutions.evaluate<Problem: Key + Copy + Owned, Label: Key + Copy + Owned, Value: Owned, E>(
+pub fn Solutions.evaluate<Problem: Key + Copy + Owned + Shown, Label: Key + Copy + Owned + Shown, Value: Owned, E>(
   self,
   weigh: fn(Problem, Label, Int) -> Value fails E,
   times: fn(take Value, Value) -> Value fails E,

@@ -33,8 +33,8 @@ fn doubling(goal: Int, cost: Int) -> Solutions<Int, Text> {
 test "a best cost may be any Int, and one beyond that is refused" {
   expect doubling(0, Int.max_value()).best_cost() == Int.max_value()
   expect doubling(63, -1).best_cost() == Int.min_value()
-  expect doubling(200, 1) fails CostOverflow { problem: 63 }
-  expect doubling(200, -1) fails CostOverflow { problem: 64 }
+  expect doubling(200, 1) fails CostOverflow { problem: "63" }
+  expect doubling(200, -1) fails CostOverflow { problem: "64" }
 }
 
 test "a sum that only overflows along the way, or in an alternative that loses, is fine" {
@@ -50,4 +50,5 @@ test "a sum that only overflows along the way, or in an alternative that loses, 
   expect solutions.best_cost() == 5
 }
 
-expect "{CostOverflow { problem: 63 }}" == "the cost of solving subproblem 63 doesn't fit in an Int"
+expect "{CostOverflow { problem: "63" }}"
+  == "the cost of solving subproblem 63 doesn't fit in an Int"

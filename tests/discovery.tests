@@ -38,15 +38,16 @@ test "a failure of the user's stops a search that would never end" {
 test "a repeated label is refused, among few labels or many" {
   count = each(1, 15, 16, 100)
   repeated = each(0, count - 1)
+  shown = "{repeated}"
   expect recurrence.solve<Text, Int>("pick", (_, edit ways) => {
     for label in 0..count { ways.add(label, 0) }
     ways.add(repeated, 7)
-  }) fails RepeatedLabel { problem: "pick", label: repeated }
+  }) fails RepeatedLabel { problem: "pick", label: shown }
 }
 
 test "different subproblems may use the same labels" {
   expect recurrence.solve(3, climb).problems().size == 4
 }
 
-expect "{RepeatedLabel { problem: (1, 2), label: "skip" }}"
+expect "{RepeatedLabel { problem: "(1, 2)", label: "skip" }}"
   == "subproblem (1, 2) has two alternatives labeled skip"

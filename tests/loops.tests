@@ -21,7 +21,7 @@ test "the loop is shown without the path that led to it" {
 
 test "a loop of 200,000 subproblems doesn't overflow the stack" {
   size = 200_000
-  circle = List.filled_by(size, n => n)
+  circle = List.filled_by(size, n => "{n}")
   expect recurrence.solve<Int, Int>(0, (n, edit ways) => ways.add(0, 0, [
     (n + 1) % size,
   ])) fails Loop { problems: circle }
@@ -30,7 +30,7 @@ test "a loop of 200,000 subproblems doesn't overflow the stack" {
 test "a recurrence is refused exactly when it has a loop, and that loop is real" (seed: u32) {
   tangle = model.tangled(seed)
   _ = tangle.solve() catch Loop(shown) {
-    problems = shown.problems
+    problems = shown.problems.map(text => text.to_int() else panic("a subproblem is a number"))
     expect problems.size > 0 and Set.of(problems).size == problems.size
     expect tangle.reachable().has(problems[0])
     for at, problem in problems {

@@ -72,6 +72,6 @@ test "a runner-up that costs too much for an Int is refused when its turn comes"
 
   var ranking = solutions.ranked()
   for cost in [0, Int.max_value(), Int.max_value()] { expect ranking.next()?.cost() == cost }
-  for _ in 0..2 { expect ranking.next() fails CostOverflow { problem: 1 } }
+  for _ in 0..2 { expect ranking.next() fails CostOverflow { problem: "1" } }
   expect solutions.top(3).size == 3
 }

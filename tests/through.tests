@@ -80,7 +80,7 @@ test "an extra cost is exact even where its tree costs too much for an Int" {
   })
 
   expect solutions.extra_cost(0, "high") == i128(1) << 64
-  expect solutions.best_through(0, "high") fails CostOverflow { problem: 1 }
+  expect solutions.best_through(0, "high") fails CostOverflow { problem: "1" }
 }
 
 test "a choice that's 200,000 deep is reached" {
