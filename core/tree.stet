@@ -14,6 +14,14 @@ type Node<Problem: Owned, Label: Owned> {
 
 // The nodes of a tree, each after its children.
 pub type Forest<Problem: Owned, Label: Owned> { nodes: List<Node<Problem, Label>> }
+  claim every at, node in @nodes {
+    (every child in node.children { child < at })
+      and node.cost == node.own_cost + node.children.sum(child => cost_at(@nodes, child))
+  }
+
+spec fn cost_at<Problem: Owned, Label: Owned>(nodes: [Node<Problem, Label>], at: Int) -> Int {
+  if 0 <= at < nodes.size { nodes[at].cost } else { 0 }
+}
 
 pub fn Forest.new() -> Forest<Problem, Label> { Forest { nodes: [] } }
 
@@ -26,6 +34,10 @@ pub fn Forest.add(
   take children: List<Size>,
 ) -> Size? {
   require children.all(child => child < @nodes.size)
+  claim (result is not none)
+    == (Int.min_value()
+      <= own_cost + (old children).sum(child => cost_at(old @nodes, child))
+      <= Int.max_value())
 
   var sum = i128(own_cost)
   for child in children { sum += @nodes[child].cost }
@@ -59,6 +71,8 @@ pub fn Tree.cost(self) -> Int { @node().cost }
 
 // A tree for each subproblem that the alternative needs, in the order that they were listed.
 pub fn Tree.children(self) -> List<Tree<Problem, Label>> {
+  claim @cost() == @own_cost() + result.sum(child => child.cost())
+
   @node().children.map(child => Tree { forest: @forest, root: child })
 }
 

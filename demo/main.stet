@@ -23,6 +23,7 @@ fn multiply(span: Span, edit ways: Alternatives<Span, Move>) {
   }
 }
 
+// allow(may-not-terminate): each child is a shorter span. For a deep tree, use `walk`.
 fn bracketed(tree: Tree<Span, Move>) -> Text {
   match tree.label() {
     :matrix => names[tree.problem().start..tree.problem().end]
