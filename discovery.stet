@@ -52,14 +52,26 @@ fn discover<Problem: Key + Copy + Owned + Shown, Label: Key + Copy + Owned + Sho
   goal: Problem,
   expand: fn(Problem, edit Alternatives<Problem, Label>) fails E,
 ) -> Table<Problem, Label> fails RepeatedLabel | E {
+  claim before call_expand<Problem, Label>(current, _, _) {
+    call_expand never failed
+      and every call_expand<Problem, Label>(earlier, _, _) returned _ { earlier != current }
+  }
+
   var table = Table<Problem, Label> { problems: Map(), labels: [], shape: Hypergraph.new() }
   var alternatives = Alternatives<Problem, Label> { labels: [], added: [], needs: [] }
   table.problems[goal] = ()
 
   var next = 0
   while next < table.problems.size {
+    invariant next <= table.problems.size
+    invariant call_expand never failed
+    invariant every call_expand<Problem, Label>(done, _, _) returned _ {
+      table.problems.position(done) is some(number) and number < next
+    }
+
     problem = table.problems.key_at(next)
-    expand(problem, edit alternatives)
+    prove table.problems.position(problem) == next
+    call_expand(problem, edit alternatives, expand)
     if first_repeat(alternatives.labels) is some(label) {
       fail RepeatedLabel { problem: "{problem}", label: "{label}" }
     }
@@ -71,8 +83,22 @@ fn discover<Problem: Key + Copy + Owned + Shown, Label: Key + Copy + Owned + Sho
   table
 }
 
+// A claim can't name a closure's calls, so every call of `expand` has to go through here.
+fn call_expand<Problem: Copy + Owned, Label: Owned, E>(
+  problem: Problem,
+  edit alternatives: Alternatives<Problem, Label>,
+  expand: fn(Problem, edit Alternatives<Problem, Label>) fails E,
+) fails E {
+  expand(problem, edit alternatives)
+}
+
 // Gives the next subproblem these alternatives, and leaves them empty to be used again.
 fn Table.add_problem(edit self, edit alternatives: Alternatives<Problem, Label>) {
+  claim @problems.size >= old @problems.size
+  claim every known: Problem {
+    if (old @problems).has(known) { @problems.position(known) == (old @problems).position(known) }
+  }
+
   for added in alternatives.added {
     for need in alternatives.needs[added.needs_start..added.needs_end] {
       @shape.add_need(@problems.position_or_insert(need, ()))
