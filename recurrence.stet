@@ -26,6 +26,7 @@ pub type Solutions<Problem: Key + Copy + Owned + Shown, Label: Key + Copy + Owne
   best_of: List<Cheapest?>,
   route_to: List<Route?>,
 }
+  claim cheapest.is_optimal(@table.shape, @best_of)
 
 // A failure holds its subproblems as text. If it were generic, a function that solves two kinds of
 // recurrence couldn't pass both of their failures on.
@@ -70,7 +71,17 @@ pub fn solve<Problem: Key + Copy + Owned + Shown, Label: Key + Copy + Owned + Sh
 }
 
 // The lowest cost of any solution, or none if there's no solution.
-pub fn Solutions.best_cost(self) -> Int? { @best_of[hypergraph.goal]?.cost }
+pub fn Solutions.best_cost(self) -> Int? {
+  claim every plan: hypergraph.Plan {
+    if @table.shape.is_solved_by(hypergraph.goal, plan) {
+      result is some(cost) and cost <= @table.shape.plan_cost(plan)
+    }
+  } by {
+    cheapest.no_plan_is_cheaper(@table.shape, @best_of, hypergraph.goal, plan)
+  }
+
+  @best_of[hypergraph.goal]?.cost
+}
 
 // The cheapest solution, or none if there's no solution. Where a subproblem's alternatives tie, it
 // uses the one that was added first.

@@ -1,6 +1,8 @@
 // Finds the cheapest way to solve each subproblem.
 
-import ./hypergraph { Hypergraph }
+part proofs/cheapest
+
+import ./hypergraph { Hypergraph, Plan }
 
 // The cost of a subproblem's cheapest solution, and the alternative that it starts with.
 pub data Cheapest { cost: Int, alternative: Size }
@@ -11,14 +13,62 @@ pub data OutOfRange { problem: Size }
 // Returns an entry for each subproblem, which is none if it has no solution. A tie goes to the
 // alternative that was added first.
 pub fn find_all(shape: Hypergraph, bottom_up: [u32]) -> List<Cheapest?> fails OutOfRange {
+  claim if succeeds { is_optimal(shape, result) }
+
   var cheapest = List<Cheapest?>.filled(shape.problem_count(), none)
-  for problem in bottom_up { cheapest[problem] = choose(shape, cheapest, problem) }
+  var is_done = List.filled(shape.problem_count(), false)
+  for problem in bottom_up {
+    invariant cheapest.size == shape.problem_count() and is_done.size == cheapest.size
+    invariant every done in 0..cheapest.size {
+      if is_done[done] {
+        has_needs_done(shape, is_done, done)
+          and is_best_entry(shape, cheapest, done, cheapest[done])
+      }
+    }
+
+    if is_done[problem] or not is_ready(shape, is_done, problem) { panic("the order is wrong") }
+    spec before = cheapest
+    spec was_done = is_done
+    cheapest[problem] = choose(shape, cheapest, problem)
+    is_done[problem] = true
+    prove every done in 0..cheapest.size {
+      if is_done[done] { is_best_entry(shape, cheapest, done, cheapest[done]) }
+    } by {
+      stays_settled(shape, before, cheapest, was_done, done, cheapest[done])
+    }
+  }
+
+  if is_done.has(false) { panic("the order leaves out a subproblem") }
   cheapest
 }
 
+fn is_ready(shape: Hypergraph, is_done: [Bool], problem: Size) -> Bool {
+  claim if result { has_needs_done(shape, is_done, problem) }
+
+  for alternative in shape.first_alternative(problem)..shape.alternatives_end(problem) {
+    if not shape.needs_of(alternative).all(need => is_done[need]) { return false }
+  }
+
+  true
+}
+
 fn choose(shape: Hypergraph, cheapest: [Cheapest?], problem: Size) -> Cheapest? fails OutOfRange {
+  claim if succeeds { is_best_entry(shape, cheapest, problem, result) }
+
   var lowest: i128 = 0, chosen: Size? = none
   for alternative in shape.first_alternative(problem)..shape.alternatives_end(problem) {
+    invariant every earlier in shape.first_alternative(problem)..alternative {
+      if is_usable(shape, cheapest, earlier) {
+        chosen is not none and lowest <= exact_total(shape, cheapest, earlier)
+      }
+    }
+
+    invariant if chosen is some(best) {
+      shape.offers(problem, best)
+        and is_usable(shape, cheapest, best)
+        and lowest == exact_total(shape, cheapest, best)
+    }
+
     total = total_of(shape, cheapest, alternative) else continue
     if chosen is none or total < lowest {
       lowest = total
@@ -35,7 +85,58 @@ fn choose(shape: Hypergraph, cheapest: [Cheapest?], problem: Size) -> Cheapest? 
 // subproblem that has no solution. An i128 holds any sum of Ints that fit in memory, so an
 // alternative that's too costly for an Int just loses.
 pub fn total_of(shape: Hypergraph, cheapest: [Cheapest?], alternative: Size) -> i128? {
+  claim (result is not none) == is_usable(shape, cheapest, alternative)
+  claim if result is some(sum) { sum == exact_total(shape, cheapest, alternative) }
+
   var total = i128(shape.costs[alternative])
   for need in shape.needs_of(alternative) { total += (try cheapest[need]).cost }
   total
+}
+
+// The claims above are written in terms of these definitions, which are never compiled.
+
+// Whether every entry meets Bellman's equation.
+pub spec fn is_optimal(shape: Hypergraph, cheapest: [Cheapest?]) -> Bool {
+  cheapest.size == shape.problem_count()
+    and every problem, entry in cheapest { is_best_entry(shape, cheapest, problem, entry) }
+}
+
+// The entry is one of the subproblem's usable alternatives with its true total, and no other has a
+// lower one. It's none only if no alternative is usable.
+spec fn is_best_entry(
+  shape: Hypergraph,
+  cheapest: [Cheapest?],
+  problem: Int,
+  entry: Cheapest?,
+) -> Bool {
+  (if entry is some(best) {
+    shape.offers(problem, best.alternative)
+      and is_usable(shape, cheapest, best.alternative)
+      and best.cost == exact_total(shape, cheapest, best.alternative)
+  })
+    and every other: Int {
+      if shape.offers(problem, other) and is_usable(shape, cheapest, other) {
+        entry is some(best) and best.cost <= exact_total(shape, cheapest, other)
+      }
+    }
+}
+
+spec fn is_usable(shape: Hypergraph, cheapest: [Cheapest?], alternative: Int) -> Bool {
+  every need in shape.need_list(alternative) { need < cheapest.size and cheapest[need] is not none }
+}
+
+spec fn exact_total(shape: Hypergraph, cheapest: [Cheapest?], alternative: Int) -> Int {
+  shape.own_cost(alternative) + shape.need_list(alternative).sum(need => cost_at(cheapest, need))
+}
+
+spec fn cost_at(cheapest: [Cheapest?], problem: Int) -> Int {
+  if 0 <= problem < cheapest.size and cheapest[problem] is some(best) { best.cost } else { 0 }
+}
+
+spec fn has_needs_done(shape: Hypergraph, is_done: [Bool], problem: Int) -> Bool {
+  every alternative: Int {
+    if shape.offers(problem, alternative) {
+      every need in shape.need_list(alternative) { need < is_done.size and is_done[need] }
+    }
+  }
 }

@@ -40,6 +40,8 @@ pub fn Hypergraph.first_alternative(self, problem: Size) -> Size { @alternative_
 pub fn Hypergraph.alternatives_end(self, problem: Size) -> Size { @alternative_starts[problem + 1] }
 
 pub fn Hypergraph.needs_of(self, alternative: Size) -> [Size] {
+  claim result == @need_list(alternative)
+
   @needs[@need_starts[alternative]..@need_starts[alternative + 1]]
 }
 
@@ -52,4 +54,33 @@ pub fn Hypergraph.bottom_up_order(self) -> List<u32> fails graph.Cycle {
   })
 
   dependencies.reverse_toposort()
+}
+
+// The definitions below say what a solution is, for claims. They're never compiled.
+
+// Any way to make choices: an alternative, and a plan for each of its needs.
+pub spec data Plan { alternative: Int, parts: List<Plan> }
+
+pub spec fn Hypergraph.is_solved_by(self, problem: Int, plan: Plan) -> Bool {
+  needs = @need_list(plan.alternative)
+  @offers(problem, plan.alternative)
+    and plan.parts.size == needs.size
+    and every at, part in plan.parts { @is_solved_by(needs[at], part) }
+}
+
+pub spec fn Hypergraph.plan_cost(self, plan: Plan) -> Int {
+  @own_cost(plan.alternative) + plan.parts.sum(part => @plan_cost(part))
+}
+
+pub spec fn Hypergraph.offers(self, problem: Int, alternative: Int) -> Bool {
+  0 <= problem < @alternative_starts.size - 1
+    and @alternative_starts[problem] <= alternative < @alternative_starts[problem + 1]
+}
+
+pub spec fn Hypergraph.own_cost(self, alternative: Int) -> Int { @costs.get(alternative) else 0 }
+
+pub spec fn Hypergraph.need_list(self, alternative: Int) -> [Size] {
+  start = @need_starts.get(alternative) else return []
+  end = @need_starts.get(alternative + 1) else return []
+  if start <= end <= @needs.size { @needs[start..end] } else { [] }
 }
