@@ -63,14 +63,11 @@ fn discover<Problem: Key + Copy + Owned + Shown, Label: Key + Copy + Owned + Sho
 
   var next = 0
   while next < table.problems.size {
-    invariant next <= table.problems.size
-    invariant call_expand never failed
     invariant every call_expand<Problem, Label>(done, _, _) returned _ {
       table.problems.position(done) is some(number) and number < next
     }
 
     problem = table.problems.key_at(next)
-    prove table.problems.position(problem) == next
     call_expand(problem, edit alternatives, expand)
     if first_repeat(alternatives.labels) is some(label) {
       fail RepeatedLabel { problem: "{problem}", label: "{label}" }

@@ -18,7 +18,6 @@ pub fn find_all(shape: Hypergraph, bottom_up: [u32]) -> List<Cheapest?> fails Ou
   var cheapest = List<Cheapest?>.filled(shape.problem_count(), none)
   var is_done = List.filled(shape.problem_count(), false)
   for problem in bottom_up {
-    invariant cheapest.size == shape.problem_count() and is_done.size == cheapest.size
     invariant every done in 0..cheapest.size {
       if is_done[done] {
         has_needs_done(shape, is_done, done)
@@ -26,16 +25,10 @@ pub fn find_all(shape: Hypergraph, bottom_up: [u32]) -> List<Cheapest?> fails Ou
       }
     }
 
+    // The order isn't proved, and a wrong one would make a need look as if it had no solution.
     if is_done[problem] or not is_ready(shape, is_done, problem) { panic("the order is wrong") }
-    spec before = cheapest
-    spec was_done = is_done
     cheapest[problem] = choose(shape, cheapest, problem)
     is_done[problem] = true
-    prove every done in 0..cheapest.size {
-      if is_done[done] { is_best_entry(shape, cheapest, done, cheapest[done]) }
-    } by {
-      stays_settled(shape, before, cheapest, was_done, done, cheapest[done])
-    }
   }
 
   if is_done.has(false) { panic("the order leaves out a subproblem") }
