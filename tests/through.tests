@@ -62,6 +62,17 @@ test "the best through each choice is the cheapest solution that makes it" (seed
   }
 }
 
+// The random recurrences seldom have a tie of this shape.
+test "insisting on a choice of the best tree gives that tree, though a shortcut ties with it" {
+  solutions = recurrence.solve<Int, Text>(2, (n, edit ways) => {
+    if n == 0 { ways.add("end", 0) } else { ways.add("step", 1, [n - 1]) }
+    if n == 2 { ways.add("jump", 2, [0]) }
+  })
+
+  expect "{try solutions.best_through(0, "end")}" == "step(step(end))"
+  expect "{try solutions.best_through(2, "jump")}" == "jump(end)"
+}
+
 test "a subproblem that's needed twice only has to make the choice once" {
   solutions = recurrence.solve<Int, Text>(2, (n, edit ways) => {
     if n > 0 { return ways.add("pair", 0, [n - 1, n - 1]) }
