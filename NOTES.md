@@ -13,3 +13,12 @@
 5. A recurrence that depends on itself is refused, and the loop that I'm shown is really in it.
 6. However deep my recurrence or its trees go, nothing overflows the stack.
 7. A number that's too large is never wrapped or clamped into a wrong answer.
+
+## Other rules
+- Where a subproblem's alternatives tie, `best` uses the one that was added first. The ranking starts with that tree, and later ties come in a fixed but unspecified order.
+- `best_through` makes its choice at least once, and not everywhere that the subproblem occurs. If `best` makes the choice already, it returns that tree.
+- An unknown subproblem or label isn't an error. No solution goes through it, so the answer is none, or an empty list of choices.
+- A loop or an overflowing best cost is refused wherever the goal can reach it, even if no solution could use that part.
+- If there are several loops, one is shown, and it may not be the shortest.
+- An alternative whose total is too high for an Int just loses to a cheaper one.
+- A ranking that has failed with `CostOverflow` fails again if it's asked again. It doesn't skip that solution.
