@@ -20,7 +20,8 @@ test "a goal whose every path is a dead end has no best cost" {
 
 test "the best cost is the lowest of all the solutions" (seed: u32) {
   sample = model.layered(seed)
-  expect sample.solve().best_cost() == sample.solutions().map(solution => solution.cost).min()
+  expect sample.solve().best_cost().map(cost => i128(cost))
+    == sample.solutions().map(solution => solution.cost).min()
 }
 
 // Subproblem n has one solution, which pays `cost` 2^n times.

@@ -28,6 +28,20 @@ pub fn layered(seed: u32) -> Model {
   }
 }
 
+// Like `layered`, but some costs are so large that their sums, and the gaps between those, may not
+// fit in an Int.
+pub fn extreme(seed: u32) -> Model {
+  var rng = random.new(seed), model = layered(seed)
+  huge = [Int.min_value(), Int.min_value() / 2, Int.max_value() / 2, Int.max_value()]
+  for edit ways in model.ways {
+    for edit way in ways {
+      if rng.below(3) == 0 { way.cost = huge[rng.below(huge.size)] }
+    }
+  }
+
+  model
+}
+
 fn Model.rough_count(self, problem: Int) -> F64 {
   @ways[problem].sum(way => {
     var product = 1.0
@@ -79,7 +93,7 @@ pub fn Model.reachable(self) -> Set<Int> { @below(0).union(Set.of([0])) }
 pub fn Model.has_loop(self) -> Bool { @reachable().any(problem => @below(problem).has(problem)) }
 
 // A tree, as the (subproblem, label) pairs of its choices, each before those of its needs.
-pub data Solution { choices: List<(Int, Int)>, cost: Int }
+pub data Solution { choices: List<(Int, Int)>, cost: i128 }
 
 // Lists every solution of a subproblem.
 pub fn Model.solutions(self, problem: Int = 0) -> List<Solution> {
@@ -99,10 +113,31 @@ pub fn Model.solutions(self, problem: Int = 0) -> List<Solution> {
   all
 }
 
+// The subproblems at which a solution has a subtree whose cost doesn't fit in an Int.
+pub fn Model.overflows(self, solution: Solution) -> List<Text> {
+  var costs = List<i128>(), problems = List<Text>()
+  for (problem, label) in reverse solution.choices {
+    way = @way(problem, label)
+    var cost = i128(way.cost)
+    for _ in way.needs {
+      cost += costs.pop() else panic("a need comes after its choice")
+    }
+
+    if Int.of(cost) is none { problems.push("{problem}") }
+    costs.push(cost)
+  }
+
+  problems
+}
+
+fn Model.way(self, problem: Int, label: Int) -> Way {
+  @ways[problem].first_where(way => way.label == label) else panic("no such label")
+}
+
 // Reads a tree by plain recursion, and expects each of its subtrees to follow the recurrence and to
 // cost the sum of its alternatives.
 pub fn Model.checked(self, tree: Tree<Int, Int>, problem: Int = 0) -> Solution {
-  way = @ways[problem].first_where(each => each.label == tree.label()) else panic("no such label")
+  way = @way(problem, tree.label())
   children = tree.children()
   expect tree.problem() == problem and tree.own_cost() == way.cost
   expect children.size == way.needs.size

@@ -75,3 +75,35 @@ test "a runner-up that costs too much for an Int is refused when its turn comes"
   for _ in 0..2 { expect ranking.next() fails CostOverflow { problem: "1" } }
   expect solutions.top(3).size == 3
 }
+
+test "alternatives are in order though their costs are further apart than an Int holds" {
+  solutions = recurrence.solve<Int, Int>(0, (_, edit ways) => {
+    for cost in [Int.min_value(), 5, 1] { ways.add(cost, cost) }
+  })
+
+  expect solutions.top(9).map(tree => tree.cost()) == [Int.min_value(), 1, 5]
+}
+
+test "so are solutions that differ further down" {
+  solutions = recurrence.solve<Text, Text>("goal", (problem, edit ways) => {
+    if problem == "goal" {
+      ways.add("on", 0, ["end"])
+      ways.add("stop", 3)
+    } else {
+      for cost in [Int.min_value(), 5, 1] { ways.add("pay {cost}", cost) }
+    }
+  })
+
+  expect solutions.top(9).map(tree => tree.cost()) == [Int.min_value(), 1, 3, 5]
+}
+
+test "top fails rather than leave out a solution that costs too much for an Int" {
+  solutions = recurrence.solve<Int, Text>(1, (n, edit ways) => {
+    if n > 0 { return ways.add("on", 1, [0]) }
+    ways.add("free", 0)
+    ways.add("dear", Int.max_value())
+  })
+
+  expect solutions.top(1).size == 1
+  expect solutions.top(each(2, 3)) fails CostOverflow { problem: "1" }
+}
