@@ -8,6 +8,7 @@ pub type Alternatives<Problem: Copy + Owned, Label: Owned> {
   added: List<Added>,
   needs: List<Problem>,
 }
+  claim @labels.size == @added.size
 
 // An alternative whose needs are in Alternatives.needs[needs_start..needs_end].
 type Added { cost: Int, needs_start: Size, needs_end: Size }
@@ -38,6 +39,17 @@ type Table<Problem: Key + Copy + Owned + Shown, Label: Key + Copy + Owned + Show
   labels: List<Label>,
   shape: Hypergraph,
 }
+  claim @labels.size == @shape.costs.size and @shape.is_between_problems()
+  // A subproblem and a label name just one alternative.
+  claim every problem in 0..@shape.size() {
+    every later in 0..@labels.size {
+      every earlier in 0..later {
+        if @shape.offers(problem, earlier) and @shape.offers(problem, later) {
+          @labels[earlier] != @labels[later]
+        }
+      }
+    }
+  }
 
 fn Table.find_step(self, problem: Problem, label: Label) -> Step? {
   number = try @problems.position(problem)
@@ -91,6 +103,7 @@ fn call_expand<Problem: Copy + Owned, Label: Owned, E>(
 
 // Gives the next subproblem these alternatives, and leaves them empty to be used again.
 fn Table.add_problem(edit self, edit alternatives: Alternatives<Problem, Label>) {
+  proved require are_distinct(alternatives.labels)
   claim @problems.size >= old @problems.size
   claim every known: Problem {
     if (old @problems).has(known) { @problems.position(known) == (old @problems).position(known) }
@@ -115,6 +128,11 @@ fn Table.add_problem(edit self, edit alternatives: Alternatives<Problem, Label>)
 const few_labels = 16
 
 fn first_repeat<Label: Key + Copy + Owned>(labels: [Label]) -> Label? {
+  claim (result is none) == are_distinct(labels)
+  claim if result is some(label) {
+    any at in 0..labels.size { labels[at] == label and labels[..at].has(label) }
+  }
+
   if labels.size <= few_labels {
     for at, label in labels {
       if labels[..at].has(label) { return label }
@@ -125,9 +143,17 @@ fn first_repeat<Label: Key + Copy + Owned>(labels: [Label]) -> Label? {
 
   var seen = Set<Label>()
   seen.reserve(labels.size)
-  for label in labels {
+  for at, label in labels {
+    invariant every known in seen { labels[..at].has(known) }
+
     if not seen.add(label) { return label }
   }
 
   none
+}
+
+spec fn are_distinct<Label: Key + Copy + Owned>(labels: [Label]) -> Bool {
+  every later in 0..labels.size {
+    every earlier in 0..later { labels[earlier] != labels[later] }
+  }
 }

@@ -16,6 +16,8 @@ pub type Hypergraph {
   need_starts: List<Size>,
   needs: List<Size>,
 }
+  claim @alternative_starts.size > 0
+  claim every start in @alternative_starts { start <= @costs.size }
 
 pub fn Hypergraph.new() -> Hypergraph {
   Hypergraph { alternative_starts: [0], costs: [], need_starts: [0], needs: [] }
@@ -70,6 +72,14 @@ pub spec fn Hypergraph.is_solved_by(self, problem: Int, plan: Plan) -> Bool {
 
 pub spec fn Hypergraph.plan_cost(self, plan: Plan) -> Int {
   @own_cost(plan.alternative) + plan.parts.sum(part => @plan_cost(part))
+}
+
+// The number of subproblems.
+pub spec fn Hypergraph.size(self) -> Int { @alternative_starts.size - 1 }
+
+// Whether every alternative so far has been given to a subproblem.
+pub spec fn Hypergraph.is_between_problems(self) -> Bool {
+  @alternative_starts.last() == @costs.size
 }
 
 pub spec fn Hypergraph.offers(self, problem: Int, alternative: Int) -> Bool {

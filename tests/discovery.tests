@@ -45,6 +45,27 @@ test "a repeated label is refused, among few labels or many" {
   }) fails RepeatedLabel { problem: "pick", label: shown }
 }
 
+test "a repeated label is refused wherever the two are" {
+  count = each(3, 16, 17)
+  again = each(1..count)
+  first = each(0..again)
+  shown = "{first}"
+  expect recurrence.solve<Text, Int>("pick", (_, edit ways) => {
+    for at in 0..count {
+      ways.add(if at == again { first } else { at }, 0)
+    }
+  }) fails RepeatedLabel { problem: "pick", label: shown }
+}
+
+test "labels that all differ are accepted, among few or many" {
+  count = each(0, 16, 17, 100)
+  solutions = recurrence.solve<Text, Int>("pick", (_, edit ways) => {
+    for label in 0..count { ways.add(label, 0) }
+  })
+
+  expect solutions.choices("pick").size == count
+}
+
 test "different subproblems may use the same labels" {
   expect recurrence.solve(3, climb).problems().size == 4
 }
