@@ -74,3 +74,60 @@ test "evaluate passes on a failure of the user's" {
     (a, b) => a.checked_add(b) else fail TooMany {},
   ) fails TooMany {}
 }
+
+test "evaluate weighs once each alternative that a solution chooses, and no other" (seed: u32) {
+  sample = model.layered(seed)
+  var weighed = List<(Int, Int)>()
+  _ = sample.solve().evaluate<Int>(
+    (problem, label, _) => {
+      weighed.push((problem, label))
+      1
+    },
+    (a, b) => a * b,
+    (a, b) => a + b,
+  )
+
+  chosen = Set.of(sample.solutions().flat_map(solution => solution.choices))
+  expect weighed.sorted() == chosen.keys().sorted()
+}
+
+// Follows how many of the user's values are in memory at once.
+port Census {
+  born()
+  freed()
+}
+
+type FakeCensus { alive: Int = 0, most_alive: Int = 0 }
+
+FakeCensus is Census {
+  fn born(edit self) {
+    @alive += 1
+    @most_alive = max(@most_alive, @alive)
+  }
+
+  fn freed(edit self) { @alive -= 1 }
+}
+
+unique type Counted {} cleanup Census.freed()
+
+fn Counted.new() -> Counted {
+  Census.born()
+  Counted {}
+}
+
+test "evaluate frees each value after its last use" with Census = FakeCensus {} {
+  solutions = recurrence.solve<Int, Text>(100, (n, edit ways) => {
+    if n == 0 { ways.add("done", 0) }
+    if n >= 1 { ways.add("twice", 1, [n - 1, n - 1]) }
+    if n >= 2 { ways.add("skip", 1, [n - 2]) }
+
+    // No solution chooses this, so it mustn't keep the value of n - 1 waiting.
+    if n >= 1 { ways.add("dead end", 1, [n - 1, -1]) }
+  })
+
+  total = solutions.evaluate<Counted>((_, _, _) => Counted.new(), (a, _) => a, (a, _) => a)
+
+  // At most, it holds the values of n - 1 and n - 2, a sum and a product.
+  expect Census.most_alive == 4 and Census.alive == 1
+  expect total is not none
+}
