@@ -1,5 +1,5 @@
-import recurrence { Solutions }
-import ./model
+import recurrence { Solutions, Tree }
+import ./model { Model, Way }
 
 // The ways to multiply a chain of matrices. A label names a matrix, or where a product is split.
 fn chain(sizes: [Int]) -> Solutions<(Int, Int), Text> {
@@ -41,6 +41,43 @@ test "trees are equal when their choices and costs are, wherever they came from"
   expect left == try chain([30, 35, 15, 5]).best()
   expect left != try chain([30, 35, 15, 6]).best()
   expect left != try chain([30, 35, 15]).best()
+}
+
+// The tree of a recurrence in which subproblem n has just the alternative ways[n].
+fn only_tree(ways: [Way]) -> Tree<Int, Int> {
+  Model { ways: ways.map(way => [way].list()) }.solve().best() else panic("there's one solution")
+}
+
+const leaf = Way { label: 0, cost: 0, needs: [] }
+
+test "trees differ if only a subproblem, a label, a cost or their shape does" {
+  pair = Way { ..leaf, needs: [1, 1] }
+  tree = only_tree([pair, leaf])
+  other = match each(0..7) {
+    0 => only_tree([Way { ..pair, needs: [1, 2] }, leaf, leaf])
+    1 => only_tree([Way { ..pair, needs: [2, 1] }, leaf, leaf])
+    2 => only_tree([Way { ..pair, label: 1 }, leaf])
+    3 => only_tree([pair, Way { ..leaf, label: 1 }])
+    4 => only_tree([Way { ..pair, cost: 2 }, Way { ..leaf, cost: -1 }])
+    5 => only_tree([Way { ..pair, needs: [1] }, leaf])
+    else => only_tree([pair, Way { ..leaf, needs: [2] }, leaf])
+  }
+
+  expect tree.cost() == other.cost()
+  expect tree != other and other != tree and tree == only_tree([pair, leaf])
+}
+
+test "two leaves that look the same differ if they solve different subproblems" {
+  leaves = only_tree([Way { ..leaf, needs: [1, 2] }, leaf, leaf]).children()
+  expect "{leaves[0]}" == "{leaves[1]}" and leaves[0] != leaves[1]
+}
+
+test "subtrees are equal exactly when they make the same choices" (seed: u32) {
+  subtrees = model.layered(seed).solve().top(4).flat_map(tree => tree.walk().list())
+  choices = subtrees.map(tree => tree.walk().map(part => (part.problem(), part.label())))
+  for i, left in subtrees {
+    for j, right in subtrees { expect (left == right) == (choices[i] == choices[j]) }
+  }
 }
 
 test "a tree with 2^100 leaves is built and compared at once" {
