@@ -57,18 +57,45 @@ pub fn solve<Problem: Key + Copy + Owned + Shown, Label: Key + Copy + Owned + Sh
   goal: Problem,
   expand: fn(Problem, edit Alternatives<Problem, Label>) fails E,
 ) -> Solutions<Problem, Label> fails RepeatedLabel | Loop | CostOverflow | E {
-  table = discover(goal, expand)
-  bottom_up = table.shape.bottom_up_order() catch cycle {
-    fail Loop { problems: cycle.nodes.map(number => "{table.problems.key_at(number)}") }
+  // A recurrence that's accepted has no loop.
+  claim every numbers: List<u32> {
+    if succeeds { not result.table.shape.is_loop(numbers) }
+  } by {
+    if succeeds {
+      hypergraph.order_rules_out_loop(result.table.shape, result.bottom_up, numbers)
+    }
   }
 
+  table = discover(goal, expand)
+  bottom_up = table.bottom_up_order()
   best_of = cheapest.find_all(table.shape, bottom_up) catch e {
-    fail CostOverflow { problem: "{table.problems.key_at(e.problem)}" }
+    fail CostOverflow { problem: table.name_of(e.problem) }
   }
 
   route_to = routes.find_all(table.shape, best_of, bottom_up)
   Solutions { table, bottom_up, best_of, route_to }
 }
+
+fn Table.bottom_up_order(self) -> List<u32> fails Loop {
+  claim if succeeds { @shape.is_bottom_up(result) }
+
+  // The subproblems that are shown really form a loop.
+  claim if fails Loop(shown) {
+    any numbers: List<u32> {
+      @shape.is_loop(numbers)
+        and shown.problems.size == numbers.size
+        and every at, number in numbers {
+          number < @problems.size and shown.problems[at] == @name_of(number)
+        }
+    }
+  }
+
+  @shape.bottom_up_order() catch cycle {
+    fail Loop { problems: cycle.nodes.map(number => @name_of(number)) }
+  }
+}
+
+fn Table.name_of(self, number: Size) -> Text { "{@problems.key_at(number)}" }
 
 // The lowest cost of any solution, or none if there's no solution.
 pub fn Solutions.best_cost(self) -> Int? {

@@ -3,6 +3,8 @@
 // Subproblems are numbered in the order that they were found, and alternatives in the order that
 // they were added. Everything is in flat lists, so a table of millions takes a few allocations.
 
+part proofs/hypergraph
+
 import graph { Graph }
 
 // The number of the subproblem that the user asked about.
@@ -49,13 +51,62 @@ pub fn Hypergraph.needs_of(self, alternative: Size) -> [Size] {
 
 // Returns every subproblem, each after all that it needs.
 pub fn Hypergraph.bottom_up_order(self) -> List<u32> fails graph.Cycle {
-  dependencies = Graph.filled_by(@problem_count(), (edit edges, problem) => {
-    for alternative in @first_alternative(problem)..@alternatives_end(problem) {
-      for need in @needs_of(alternative) { edges.add(need) }
-    }
-  })
+  claim if succeeds { @is_bottom_up(result) }
+  claim if fails graph.Cycle(cycle) { @is_loop(cycle.nodes) }
 
-  dependencies.reverse_toposort()
+  dependencies = @dependency_graph()
+  order = dependencies.reverse_toposort() catch cycle {
+    // The graph package doesn't prove its cycles.
+    if not @confirms_loop(cycle.nodes) { panic("the loop isn't real") }
+    fail cycle
+  }
+
+  proof toposort_is_bottom_up(self, dependencies, order)
+  order
+}
+
+fn Hypergraph.dependency_graph(self) -> Graph {
+  claim result.node_count == @size() and @has_edges_in(result)
+
+  var edges = Graph.new()
+  for problem in 0..@problem_count() {
+    invariant edges.node_count == problem and edges.first_edge(problem) == edges.targets.size
+    invariant @has_edges_in(edges)
+
+    spec start = edges.targets.size
+    for alternative in @first_alternative(problem)..@alternatives_end(problem) {
+      invariant @has_edges_in(edges) and start <= edges.targets.size
+      invariant @has_needs_in(problem, alternative, edges.targets, start, edges.targets.size)
+
+      spec before = edges.targets
+      edges.add_all(@needs_of(alternative))
+      prove every at, need in @need_list(alternative) { edges.targets[before.size + at] == need }
+    }
+
+    edges.end_node()
+  }
+
+  edges
+}
+
+fn Hypergraph.confirms_loop(self, problems: [u32]) -> Bool {
+  claim result == @is_loop(problems)
+
+  for at, problem in problems {
+    if not @has_need(problem, problems[(at + 1) % problems.size]) { return false }
+  }
+
+  problems.size > 0
+}
+
+fn Hypergraph.has_need(self, problem: Size, need: Size) -> Bool {
+  claim result == @depends_on(problem, need)
+
+  for alternative in @first_alternative(problem)..@alternatives_end(problem) {
+    if @needs_of(alternative).has(need) { return true }
+  }
+
+  false
 }
 
 // The definitions below say what a solution is, for claims. They're never compiled.
@@ -93,4 +144,38 @@ pub spec fn Hypergraph.need_list(self, alternative: Int) -> [Size] {
   start = @need_starts.get(alternative) else return []
   end = @need_starts.get(alternative + 1) else return []
   if start <= end <= @needs.size { @needs[start..end] } else { [] }
+}
+
+pub spec fn Hypergraph.depends_on(self, problem: Int, need: Int) -> Bool {
+  any alternative in 0..@costs.size {
+    @offers(problem, alternative) and any each in @need_list(alternative) { each == need }
+  }
+}
+
+// Each of these subproblems depends on the next, and the last on the first.
+pub spec fn Hypergraph.is_loop(self, problems: [u32]) -> Bool {
+  problems.size > 0
+    and every at, problem in problems { @depends_on(problem, problems[(at + 1) % problems.size]) }
+}
+
+// The order has every subproblem once, after all that it needs.
+pub spec fn Hypergraph.is_bottom_up(self, order: [u32]) -> Bool {
+  (every at, problem in order { problem < @size() and place(order, problem) == at })
+    and (every problem in 0..@size() { place(order, problem) < order.size })
+    and every problem in 0..@size() {
+      every alternative in 0..@costs.size {
+        if @offers(problem, alternative) {
+          every need in @need_list(alternative) { place(order, need) < place(order, problem) }
+        }
+      }
+    }
+}
+
+// Where a subproblem first is in an order, or the order's size if it isn't there.
+pub spec fn place(order: [u32], problem: Int) -> Int {
+  claim 0 <= result <= order.size
+  claim if result < order.size { order[result] == problem }
+  claim every at in 0..result { order[at] != problem }
+
+  order.find_where(each => each == problem) else order.size
 }
