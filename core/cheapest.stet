@@ -13,36 +13,21 @@ pub data OutOfRange { problem: Size }
 // Returns an entry for each subproblem, which is none if it has no solution. A tie goes to the
 // alternative that was added first.
 pub fn find_all(shape: Hypergraph, bottom_up: [u32]) -> List<Cheapest?> fails OutOfRange {
+  proved require shape.is_bottom_up(bottom_up)
   claim if succeeds { is_optimal(shape, result) }
 
   var cheapest = List<Cheapest?>.filled(shape.problem_count(), none)
-  var is_done = List.filled(shape.problem_count(), false)
-  for problem in bottom_up {
+  for at, problem in bottom_up {
     invariant every done in 0..cheapest.size {
-      if is_done[done] {
-        has_needs_done(shape, is_done, done)
-          and is_best_entry(shape, cheapest, done, cheapest[done])
+      if hypergraph.place(bottom_up, done) < at {
+        is_best_entry(shape, cheapest, done, cheapest[done])
       }
     }
 
-    // The order isn't proved, and a wrong one would make a need look as if it had no solution.
-    if is_done[problem] or not is_ready(shape, is_done, problem) { panic("the order is wrong") }
     cheapest[problem] = choose(shape, cheapest, problem)
-    is_done[problem] = true
   }
 
-  if is_done.has(false) { panic("the order leaves out a subproblem") }
   cheapest
-}
-
-fn is_ready(shape: Hypergraph, is_done: [Bool], problem: Size) -> Bool {
-  claim if result { has_needs_done(shape, is_done, problem) }
-
-  for alternative in shape.first_alternative(problem)..shape.alternatives_end(problem) {
-    if not shape.needs_of(alternative).all(need => is_done[need]) { return false }
-  }
-
-  true
 }
 
 fn choose(shape: Hypergraph, cheapest: [Cheapest?], problem: Size) -> Cheapest? fails OutOfRange {
@@ -90,7 +75,7 @@ pub fn total_of(shape: Hypergraph, cheapest: [Cheapest?], alternative: Size) -> 
 
 // Whether every entry meets Bellman's equation.
 pub spec fn is_optimal(shape: Hypergraph, cheapest: [Cheapest?]) -> Bool {
-  cheapest.size == shape.problem_count()
+  cheapest.size == shape.size()
     and every problem, entry in cheapest { is_best_entry(shape, cheapest, problem, entry) }
 }
 
@@ -124,12 +109,4 @@ spec fn exact_total(shape: Hypergraph, cheapest: [Cheapest?], alternative: Int) 
 
 spec fn cost_at(cheapest: [Cheapest?], problem: Int) -> Int {
   if 0 <= problem < cheapest.size and cheapest[problem] is some(best) { best.cost } else { 0 }
-}
-
-spec fn has_needs_done(shape: Hypergraph, is_done: [Bool], problem: Int) -> Bool {
-  every alternative: Int {
-    if shape.offers(problem, alternative) {
-      every need in shape.need_list(alternative) { need < is_done.size and is_done[need] }
-    }
-  }
 }
