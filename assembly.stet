@@ -2,32 +2,89 @@
 
 part of recurrence
 
-// A subtree that's waiting for the rest of its children.
-type Unfinished { pick: Pick, derivation: Derivation, children: List<Size> }
+// The search that numbered the versions.
+type Source = cheapest | ranked(read Ranks) | detour(read Map<Size, Derivation>)
 
-// Builds the tree for one version of the goal. `derive` says what each version is made of.
-fn Solutions.assemble(self, version: Size, derive: fn(Pick) -> Derivation) -> Tree<Problem, Label>
+// A tree, and for proofs, how it was built.
+type Assembled<Problem: Owned, Label: Owned> { tree: Tree<Problem, Label>, trace: ProofOnly<Trace> }
+
+// Builds the tree for one version of the goal.
+fn Solutions.assemble(self, version: Size, source: Source) -> Assembled<Problem, Label>
     fails CostOverflow {
+  claim if succeeds { result.trace.builds(@table.shape, version) }
+  claim if succeeds {
+    @table.spells(result.tree, hypergraph.goal, result.trace.plan())
+  }
+
+  claim if succeeds {
+    every subtree in result.trace.subtrees { @is_derived(subtree.pick, subtree.derivation) }
+  }
+
   start = Pick { problem: hypergraph.goal, version }
   var forest = Forest<Problem, Label>.new(), built = Map<Pick, Size>()
-  var stack: List<Unfinished> = [
-    Unfinished { pick: start, derivation: derive(start), children: [] },
+  var stack: List<Subtree> = [
+    Subtree { pick: start, derivation: @derive(source, start), children: [] },
   ]
+  spec var done: [Subtree] = []
   while stack.pop() is some(popped) {
+    invariant derivation.are_linked(@table.shape, done) and @table.has_nodes_for(done, forest.nodes)
+    invariant every pick, at in built { at < done.size and done[at].pick == pick }
+    invariant every subtree in stack { subtree.has_children_in(@table.shape, done, done.size) }
+    invariant every subtree in stack { @is_derived(subtree.pick, subtree.derivation) }
+    invariant every subtree in done { @is_derived(subtree.pick, subtree.derivation) }
+
     var top = take popped
     if @next_missing(edit top, built) is some(pick) {
       stack.push(top)
-      stack.push(Unfinished { pick, derivation: derive(pick), children: [] })
+      stack.push(Subtree { pick, derivation: @derive(source, pick), children: [] })
     } else {
+      spec done = done + [top]
       built[top.pick] = @add_node(edit forest, top)
     }
   }
 
-  forest.into_tree(built[start])
+  root = built[start]
+  whole = forest.into_tree(root)
+  proof nodes_spell_plan(@table, done, whole)
+  Assembled { tree: whole, trace: proof_only(Trace { subtrees: done, root }) }
+}
+
+// Says what a version is made of.
+fn Solutions.derive(self, source: Source, pick: Pick) -> Derivation {
+  claim @is_derived(pick, result)
+
+  if pick.version == 0 {
+    return derivation.cheapest_of(@table.shape, @best_of, pick.problem)
+  }
+
+  match source {
+    :cheapest => panic("the cheapest solution only has version 0")
+    :ranked(ranks) => ranks.derive(pick)
+    :detour(chain) => chain[pick.problem]
+  }
+}
+
+spec fn Solutions.is_derived(self, pick: Pick, given: Derivation) -> Bool {
+  if pick.version == 0 {
+    return given.is_cheapest_of(@table.shape, @best_of, pick.problem)
+  }
+
+  true
 }
 
 // Attaches the children that have been built already, and returns the first that hasn't.
-fn Solutions.next_missing(self, edit subtree: Unfinished, built: Map<Pick, Size>) -> Pick? {
+fn Solutions.next_missing(self, edit subtree: Subtree, built: Map<Pick, Size>) -> Pick? {
+  spec needed = @table.shape.need_list(old subtree.derivation.alternative)
+  claim subtree.pick == old subtree.pick and subtree.derivation == old subtree.derivation
+  claim (old subtree.children).is_prefix_of(subtree.children)
+  claim if result is none { subtree.children.size >= needed.size }
+  claim every at in old subtree.children.size..subtree.children.size {
+    at < needed.size
+      and at < subtree.derivation.versions.size
+      and built.get(Pick { problem: needed[at], version: subtree.derivation.versions[at] })
+        == subtree.children[at]
+  }
+
   needs = @table.shape.needs_of(subtree.derivation.alternative)
   for at in subtree.children.size..needs.size {
     pick = Pick { problem: needs[at], version: subtree.derivation.versions[at] }
@@ -38,11 +95,41 @@ fn Solutions.next_missing(self, edit subtree: Unfinished, built: Map<Pick, Size>
   none
 }
 
-fn Solutions.add_node(self, edit forest: Forest<Problem, Label>, take subtree: Unfinished) -> Size
+fn Solutions.add_node(self, edit forest: Forest<Problem, Label>, take subtree: Subtree) -> Size
     fails CostOverflow {
+  claim if succeeds {
+    result == old forest.nodes.size
+      and forest.nodes.size == result + 1
+      and identical(forest.nodes[..result], old forest.nodes)
+      and @table.is_node_for(old subtree, forest.nodes[result])
+  }
+
   problem = @table.problems.key_at(subtree.pick.problem)
   alternative = subtree.derivation.alternative
   own_cost = @table.shape.costs[alternative]
   forest.add(problem, @table.labels[alternative], own_cost, take subtree.children)
     else fail CostOverflow { problem: "{problem}" }
+}
+
+// Whether a tree shows this plan for the subproblem with this number, in the user's subproblems,
+// labels and costs, all the way down.
+spec fn Table.spells(self, shown: Tree<Problem, Label>, number: Int, plan: Plan) -> Bool {
+  needs = @shape.need_list(plan.alternative)
+  children = tree.children_of(shown)
+  0 <= number < @problems.size
+    and 0 <= plan.alternative < @labels.size
+    and shown.problem() == @problems.key_at(number)
+    and shown.label() == @labels[plan.alternative]
+    and shown.own_cost() == @shape.own_cost(plan.alternative)
+    and shown.cost() == @shape.plan_cost(plan)
+    and children.size == needs.size
+    and plan.parts.size == needs.size
+    and every at, part in plan.parts { @spells(children[at], needs[at], part) }
+}
+
+// Whether a tree solves the goal, by the table's alternatives and at their cost.
+spec fn Table.has_solution(self, shown: Tree<Problem, Label>) -> Bool {
+  any plan: Plan {
+    @shape.is_solved_by(hypergraph.goal, plan) and @spells(shown, hypergraph.goal, plan)
+  }
 }

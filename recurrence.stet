@@ -2,16 +2,16 @@
 
 pub module
 
-part assembly, discovery
+part assembly, discovery, proofs/assembly
 
 import big { Nat }
 import ./core/cheapest { Cheapest }
-import ./core/derivation { Derivation, Pick }
+import ./core/derivation { Derivation, Pick, Subtree, Trace }
 import ./core/evaluation
-import ./core/hypergraph { Hypergraph }
+import ./core/hypergraph { Hypergraph, Plan }
 import ./core/ranks { Ranks }
 import ./core/routes { Route, Step }
-import ./core/tree { Forest }
+import ./core/tree { Forest, Node }
 
 // One solution, as a tree of the alternatives that it chooses.
 pub type Tree<Problem: Owned, Label: Owned> = tree.Tree<Problem, Label>
@@ -99,7 +99,7 @@ fn Table.name_of(self, number: Size) -> Text { "{@problems.key_at(number)}" }
 
 // The lowest cost of any solution, or none if there's no solution.
 pub fn Solutions.best_cost(self) -> Int? {
-  claim every plan: hypergraph.Plan {
+  claim every plan: Plan {
     if @table.shape.is_solved_by(hypergraph.goal, plan) {
       result is some(cost) and cost <= @table.shape.plan_cost(plan)
     }
@@ -113,10 +113,18 @@ pub fn Solutions.best_cost(self) -> Int? {
 // The cheapest solution, or none if there's no solution. Where a subproblem's alternatives tie, it
 // uses the one that was added first.
 pub fn Solutions.best(self) -> Tree<Problem, Label>? {
+  claim (result is none) == (@best_cost() is none)
+  claim if result is some(best) { @table.has_solution(best) and best.cost() == @best_cost() }
+
   if @best_cost() is none { return none }
-  @assemble(0, pick => derivation.cheapest_of(@table.shape, @best_of, pick.problem)) catch _ {
+  found = @assemble(0, :cheapest) catch _ {
     panic("solve has checked that every cheapest cost fits")
   }
+
+  proof derivation.version_0_is_cheapest(
+    @table.shape, @best_of, found.trace.subtrees, found.trace.root,
+  )
+  found.tree
 }
 
 // The `limit` cheapest solutions, or all of them if there are fewer, in the order of `ranked`.
@@ -147,9 +155,9 @@ pub Ranking<Problem, Label> is Iterator {
       return none
     }
 
-    found = @solutions.assemble(@next_rank, pick => @ranks.derive(shape, best_of, pick))
+    found = @solutions.assemble(@next_rank, :ranked(@ranks))
     @next_rank += 1
-    found
+    found.tree
   }
 }
 
@@ -160,10 +168,7 @@ pub fn Solutions.best_through(self, problem: Problem, label: Label) -> Tree<Prob
   step = try @table.find_step(problem, label)
   if @extra_cost_of(step) is none { return none }
   chain = routes.detour(@table.shape, @route_to, step)
-  @assemble(routes.detour_version, pick => {
-    if pick.version == routes.detour_version { return chain[pick.problem] }
-    derivation.cheapest_of(@table.shape, @best_of, pick.problem)
-  })
+  @assemble(routes.detour_version, :detour(chain)).tree
 }
 
 // How much more `best_through` costs than `best`, without building either. The gap between two

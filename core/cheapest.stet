@@ -99,14 +99,14 @@ spec fn is_best_entry(
     }
 }
 
-spec fn is_usable(shape: Hypergraph, cheapest: [Cheapest?], alternative: Int) -> Bool {
+pub spec fn is_usable(shape: Hypergraph, cheapest: [Cheapest?], alternative: Int) -> Bool {
   every need in shape.need_list(alternative) { need < cheapest.size and cheapest[need] is not none }
 }
 
-spec fn exact_total(shape: Hypergraph, cheapest: [Cheapest?], alternative: Int) -> Int {
+pub spec fn exact_total(shape: Hypergraph, cheapest: [Cheapest?], alternative: Int) -> Int {
   shape.own_cost(alternative) + shape.need_list(alternative).sum(need => cost_at(cheapest, need))
 }
 
-spec fn cost_at(cheapest: [Cheapest?], problem: Int) -> Int {
+pub spec fn cost_at(cheapest: [Cheapest?], problem: Int) -> Int {
   if 0 <= problem < cheapest.size and cheapest[problem] is some(best) { best.cost } else { 0 }
 }

@@ -48,9 +48,9 @@ pub fn Ranks.reach(edit self, shape: Hypergraph, best_of: [Cheapest?], version: 
   }
 }
 
-// Describes a solution that has been reached, or a part of one.
-pub fn Ranks.derive(self, shape: Hypergraph, best_of: [Cheapest?], pick: Pick) -> Derivation {
-  if pick.version == 0 { return derivation.cheapest_of(shape, best_of, pick.problem) }
+// Describes a solution that has been reached, or a part of one. A subproblem may have no queue for
+// its version 0.
+pub fn Ranks.derive(self, pick: Pick) -> Derivation {
   @queues[pick.problem].found[pick.version].derivation
 }
 

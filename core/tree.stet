@@ -4,7 +4,7 @@
 // with 2^100 leaves can still be small, and a very deep one is copied and freed without recursion.
 
 // The children are positions in the same Forest.
-type Node<Problem: Owned, Label: Owned> {
+pub data Node<Problem: Owned, Label: Owned> {
   problem: Problem,
   label: Label,
   own_cost: Int,
@@ -13,7 +13,7 @@ type Node<Problem: Owned, Label: Owned> {
 }
 
 // The nodes of a tree, each after its children.
-pub type Forest<Problem: Owned, Label: Owned> { nodes: List<Node<Problem, Label>> }
+pub type Forest<Problem: Owned, Label: Owned> { pub readonly nodes: List<Node<Problem, Label>> }
   claim every at, node in @nodes {
     (every child in node.children { child < at })
       and node.cost == node.own_cost + node.children.sum(child => cost_at(@nodes, child))
@@ -72,6 +72,7 @@ pub fn Tree.cost(self) -> Int { @node().cost }
 // A tree for each subproblem that the alternative needs, in the order that they were listed.
 pub fn Tree.children(self) -> List<Tree<Problem, Label>> {
   claim @cost() == @own_cost() + result.sum(child => child.cost())
+  claim identical(result, children_of(self))
 
   @node().children.map(child => Tree { forest: @forest, root: child })
 }
@@ -148,4 +149,20 @@ pub Tree<Problem: Owned, Label: Owned + Shown> is Shown {
 
     text
   }
+}
+
+// The definitions below let other modules' claims look inside a tree. They're never compiled.
+
+pub spec fn nodes_of<Problem: Owned, Label: Owned>(
+  tree: Tree<Problem, Label>,
+) -> [Node<Problem, Label>] {
+  tree.forest.nodes
+}
+
+pub spec fn root_of<Problem: Owned, Label: Owned>(tree: Tree<Problem, Label>) -> Size { tree.root }
+
+pub spec fn children_of<Problem: Owned, Label: Owned>(
+  tree: Tree<Problem, Label>,
+) -> [Tree<Problem, Label>] {
+  tree.node().children.map(child => Tree { forest: tree.forest, root: child })
 }
