@@ -52,10 +52,27 @@ type Table<Problem: Key + Copy + Owned + Shown, Label: Key + Copy + Owned + Show
   }
 
 fn Table.find_step(self, problem: Problem, label: Label) -> Step? {
+  claim every step: Step { @names(step, problem, label) == (result == step) }
+
   number = try @problems.position(problem)
   first = @shape.first_alternative(number)
   offset = try @labels[first..@shape.alternatives_end(number)].find(label)
   Step { problem: number, alternative: first + offset }
+}
+
+// Whether this step is the alternative that has this label, among those of this subproblem.
+spec fn Table.names(self, step: Step, problem: Problem, label: Label) -> Bool {
+  @shape.offers(step.problem, step.alternative)
+    and step.problem < @problems.size
+    and @problems.key_at(step.problem) == problem
+    and @labels.get(step.alternative) == label
+}
+
+// Whether a plan for the goal chooses `label` for `problem` at least once.
+spec fn Table.makes_choice(self, plan: Plan, problem: Problem, label: Label) -> Bool {
+  any step: Step {
+    @names(step, problem, label) and routes.takes(@shape, hypergraph.goal, plan, step)
+  }
 }
 
 // The map of subproblems is also the queue of a breadth-first search, so there's no recursion, and

@@ -27,6 +27,7 @@ pub type Solutions<Problem: Key + Copy + Owned + Shown, Label: Key + Copy + Owne
   route_to: List<Route?>,
 }
   claim cheapest.is_optimal(@table.shape, @best_of)
+  claim routes.are_shortest(@table.shape, @best_of, @route_to)
 
 // A failure holds its subproblems as text. If it were generic, a function that solves two kinds of
 // recurrence couldn't pass both of their failures on.
@@ -174,6 +175,22 @@ pub fn Solutions.best_through(self, problem: Problem, label: Label) -> Tree<Prob
 // How much more `best_through` costs than `best`, without building either. The gap between two
 // costs may not fit in an Int.
 pub fn Solutions.extra_cost(self, problem: Problem, label: Label) -> i128? {
+  // No solution that makes the choice costs less extra.
+  claim every plan: Plan {
+    if @table.shape.is_solved_by(hypergraph.goal, plan)
+        and @table.makes_choice(plan, problem, label) {
+      result is some(extra)
+        and @best_cost() is some(lowest)
+        and lowest + extra <= @table.shape.plan_cost(plan)
+    }
+  } by {
+    if @table.find_step(problem, label) is some(step) {
+      routes.no_plan_through_is_cheaper(
+        @table.shape, @best_of, @route_to, hypergraph.goal, plan, step,
+      )
+    }
+  }
+
   @extra_cost_of(try @table.find_step(problem, label))
 }
 
@@ -183,6 +200,8 @@ pub data Choice<Label> { label: Label, own_cost: Int, extra_cost: i128? }
 // A subproblem's alternatives, in the order that they were added. It's empty for a subproblem that
 // the goal can't reach.
 pub fn Solutions.choices(self, problem: Problem) -> List<Choice<Label>> {
+  claim every choice in result { choice.extra_cost == @extra_cost(problem, choice.label) }
+
   var choices = List<Choice<Label>>()
   number = @table.problems.position(problem) else return choices
   for alternative in @table.shape.first_alternative(number)..@table.shape.alternatives_end(number) {

@@ -5,9 +5,11 @@
 // can solve everything else in the cheapest way. So it pays the slack along that chain, and the
 // cheapest chain is a shortest path.
 
+part proofs/routes
+
 import ./cheapest { Cheapest }
 import ./derivation { Derivation }
-import ./hypergraph { Hypergraph }
+import ./hypergraph { Hypergraph, Plan }
 
 // An alternative, and the subproblem that it belongs to.
 pub data Step { problem: Size, alternative: Size }
@@ -17,24 +19,65 @@ pub data Route { extra_cost: i128, last_step: Step?, is_in_best: Bool }
 
 // Returns an entry for each subproblem, which is none if no solution of the goal uses it.
 pub fn find_all(shape: Hypergraph, best_of: [Cheapest?], bottom_up: [u32]) -> List<Route?> {
+  proved require shape.is_bottom_up(bottom_up) and cheapest.is_optimal(shape, best_of)
+  claim are_shortest(shape, best_of, result)
+
   var routes = List<Route?>.filled(shape.problem_count(), none)
   if best_of[hypergraph.goal] is none { return routes }
 
   routes[hypergraph.goal] = Route { extra_cost: 0, last_step: none, is_in_best: true }
-  for problem in reverse bottom_up {
-    for alternative in shape.first_alternative(problem)..shape.alternatives_end(problem) {
-      route = through(shape, best_of, routes, Step { problem, alternative }) else continue
-      for need in shape.needs_of(alternative) {
-        if is_better(route, routes[need]) { routes[need] = route }
+  for at, problem in reverse bottom_up {
+    invariant are_real(shape, best_of, routes) and come_from(routes, bottom_up, at)
+    invariant every step: Step {
+      if hypergraph.place(bottom_up, step.problem) >= at {
+        is_no_shortcut(shape, best_of, routes, step)
       }
+    }
+
+    for alternative in shape.first_alternative(problem)..shape.alternatives_end(problem) {
+      invariant are_real(shape, best_of, routes) and come_from(routes, bottom_up, at)
+      invariant every step: Step {
+        if hypergraph.place(bottom_up, step.problem) > at
+            or (step.problem == problem and step.alternative < alternative) {
+          is_no_shortcut(shape, best_of, routes, step)
+        }
+      }
+
+      route = through(shape, best_of, routes, Step { problem, alternative }) else continue
+      offer(edit routes, shape.needs_of(alternative), route)
     }
   }
 
   routes
 }
 
+// Gives this route to each of the needs that has no better one.
+inline fn offer(edit routes: List<Route?>, needs: [Size], route: Route) {
+  claim routes.size == old routes.size
+  claim every need in needs { need < routes.size }
+  claim every problem, known in old routes {
+    if needs.has(problem) and is_better(route, known) {
+      routes[problem] == route
+    } else {
+      routes[problem] == known
+    }
+  }
+
+  for need in needs {
+    if is_better(route, routes[need]) { routes[need] = route }
+  }
+}
+
 // The cheapest chain that ends with this step, or none if no solution of the goal takes it.
 pub fn through(shape: Hypergraph, best_of: [Cheapest?], routes: [Route?], step: Step) -> Route? {
+  claim if cheapest.is_optimal(shape, best_of) and shape.offers(step.problem, step.alternative) {
+    (result is not none) == can_take(shape, best_of, routes, step)
+  }
+
+  claim if result is some(route) {
+    route.extra_cost == extra_through(shape, best_of, routes, step)
+  }
+
   above = try routes[step.problem]
   best = try best_of[step.problem]
   total = try cheapest.total_of(shape, best_of, step.alternative)
@@ -68,4 +111,94 @@ pub fn detour(shape: Hypergraph, routes: [Route?], target: Step) -> Map<Size, De
   }
 
   chain
+}
+
+// The definitions below are for claims, and are never compiled.
+
+// Whether a plan for this subproblem takes the step at least once.
+pub spec fn takes(shape: Hypergraph, problem: Int, plan: Plan, step: Step) -> Bool {
+  needs = shape.need_list(plan.alternative)
+  (problem == step.problem and plan.alternative == step.alternative)
+    or any at, part in plan.parts { at < needs.size and takes(shape, needs[at], part, step) }
+}
+
+// Each route is a real chain from the goal, and no step would give a shorter one.
+pub spec fn are_shortest(shape: Hypergraph, best_of: [Cheapest?], routes: [Route?]) -> Bool {
+  are_real(shape, best_of, routes)
+    and every step: Step { is_no_shortcut(shape, best_of, routes, step) }
+}
+
+spec fn are_real(shape: Hypergraph, best_of: [Cheapest?], routes: [Route?]) -> Bool {
+  routes.size == shape.size()
+    and routes.size == best_of.size
+    and routes.size > hypergraph.goal
+    and (best_of[hypergraph.goal] is none) == (routes[hypergraph.goal] is none)
+    and extra_at(routes, hypergraph.goal) == 0
+    and every problem, entry in routes {
+      if entry is some(route) { is_real(shape, best_of, routes, problem, route) }
+    }
+}
+
+spec fn is_real(
+  shape: Hypergraph,
+  best_of: [Cheapest?],
+  routes: [Route?],
+  problem: Int,
+  route: Route,
+) -> Bool {
+  route.extra_cost >= 0
+    and (not route.is_in_best or route.extra_cost == 0)
+    and if route.last_step is some(step) {
+      can_take(shape, best_of, routes, step)
+        and shape.need_list(step.alternative).has(problem)
+        and route.extra_cost == extra_through(shape, best_of, routes, step)
+    } else {
+      problem == hypergraph.goal
+    }
+}
+
+spec fn is_no_shortcut(
+  shape: Hypergraph,
+  best_of: [Cheapest?],
+  routes: [Route?],
+  step: Step,
+) -> Bool {
+  if can_take(shape, best_of, routes, step) {
+    every need in shape.need_list(step.alternative) {
+      has_route(routes, need)
+        and extra_at(routes, need) <= extra_through(shape, best_of, routes, step)
+    }
+  }
+}
+
+// Whether the step's subproblem has a route, and all that the step needs can be solved.
+pub spec fn can_take(
+  shape: Hypergraph,
+  best_of: [Cheapest?],
+  routes: [Route?],
+  step: Step,
+) -> Bool {
+  has_route(routes, step.problem)
+    and shape.offers(step.problem, step.alternative)
+    and cheapest.is_usable(shape, best_of, step.alternative)
+}
+
+// The extra cost of getting to the step's subproblem, and the step's slack.
+pub spec fn extra_through(
+  shape: Hypergraph,
+  best_of: [Cheapest?],
+  routes: [Route?],
+  step: Step,
+) -> Int {
+  extra_at(routes, step.problem)
+    + cheapest.exact_total(shape, best_of, step.alternative)
+    - cheapest.cost_at(best_of, step.problem)
+}
+
+spec fn has_route(routes: [Route?], problem: Int) -> Bool {
+  0 <= problem < routes.size and routes[problem] is not none
+}
+
+spec fn extra_at(routes: [Route?], problem: Int) -> Int {
+  if 0 <= problem < routes.size and routes[problem] is some(route) { route.extra_cost } else { 0 }
 }
