@@ -17,7 +17,7 @@ fn Solutions.assemble(self, version: Size, source: Source) -> Assembled<Problem,
   }
 
   claim if succeeds {
-    every subtree in result.trace.subtrees { @is_derived(subtree.pick, subtree.derivation) }
+    every subtree in result.trace.subtrees { @is_derived(source, subtree.pick, subtree.derivation) }
   }
 
   start = Pick { problem: hypergraph.goal, version }
@@ -30,8 +30,8 @@ fn Solutions.assemble(self, version: Size, source: Source) -> Assembled<Problem,
     invariant derivation.are_linked(@table.shape, done) and @table.has_nodes_for(done, forest.nodes)
     invariant every pick, at in built { at < done.size and done[at].pick == pick }
     invariant every subtree in stack { subtree.has_children_in(@table.shape, done, done.size) }
-    invariant every subtree in stack { @is_derived(subtree.pick, subtree.derivation) }
-    invariant every subtree in done { @is_derived(subtree.pick, subtree.derivation) }
+    invariant every subtree in stack { @is_derived(source, subtree.pick, subtree.derivation) }
+    invariant every subtree in done { @is_derived(source, subtree.pick, subtree.derivation) }
 
     var top = take popped
     if @next_missing(edit top, built) is some(pick) {
@@ -51,7 +51,7 @@ fn Solutions.assemble(self, version: Size, source: Source) -> Assembled<Problem,
 
 // Says what a version is made of.
 fn Solutions.derive(self, source: Source, pick: Pick) -> Derivation {
-  claim @is_derived(pick, result)
+  claim @is_derived(source, pick, result)
 
   if pick.version == 0 {
     return derivation.cheapest_of(@table.shape, @best_of, pick.problem)
@@ -64,12 +64,16 @@ fn Solutions.derive(self, source: Source, pick: Pick) -> Derivation {
   }
 }
 
-spec fn Solutions.is_derived(self, pick: Pick, given: Derivation) -> Bool {
+spec fn Solutions.is_derived(self, source: Source, pick: Pick, given: Derivation) -> Bool {
   if pick.version == 0 {
     return given.is_cheapest_of(@table.shape, @best_of, pick.problem)
   }
 
-  true
+  match source {
+    :cheapest => false
+    :ranked(_) => true
+    :detour(chain) => chain.get(pick.problem) == given
+  }
 }
 
 // Attaches the children that have been built already, and returns the first that hasn't.
@@ -131,5 +135,19 @@ spec fn Table.spells(self, shown: Tree<Problem, Label>, number: Int, plan: Plan)
 spec fn Table.has_solution(self, shown: Tree<Problem, Label>) -> Bool {
   any plan: Plan {
     @shape.is_solved_by(hypergraph.goal, plan) and @spells(shown, hypergraph.goal, plan)
+  }
+}
+
+// The same, of a solution that chooses `label` for `problem` at least once.
+spec fn Table.has_solution_through(
+  self,
+  shown: Tree<Problem, Label>,
+  problem: Problem,
+  label: Label,
+) -> Bool {
+  any plan: Plan {
+    @shape.is_solved_by(hypergraph.goal, plan)
+      and @spells(shown, hypergraph.goal, plan)
+      and @makes_choice(plan, problem, label)
   }
 }

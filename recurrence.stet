@@ -166,10 +166,23 @@ pub Ranking<Problem, Label> is Iterator {
 // does. If `best` makes that choice, this is the same tree.
 pub fn Solutions.best_through(self, problem: Problem, label: Label) -> Tree<Problem, Label>?
     fails CostOverflow {
+  // With the claim on `extra_cost`, no solution that makes the choice is cheaper than this one.
+  claim if succeeds { (result is none) == (@extra_cost(problem, label) is none) }
+  claim if succeeds and result is some(through) {
+    @table.has_solution_through(through, problem, label)
+      and @best_cost() is some(lowest)
+      and @extra_cost(problem, label) == through.cost() - lowest
+  }
+
   step = try @table.find_step(problem, label)
   if @extra_cost_of(step) is none { return none }
   chain = routes.detour(@table.shape, @route_to, step)
-  @assemble(routes.detour_version, :detour(chain)).tree
+  found = @assemble(routes.detour_version, :detour(chain))
+  proof routes.detour_reaches_target(
+    @table.shape, @best_of, @route_to, step, found.trace.subtrees, found.trace.root,
+  )
+  prove @table.makes_choice(found.trace.plan(), problem, label)
+  found.tree
 }
 
 // How much more `best_through` costs than `best`, without building either. The gap between two

@@ -8,7 +8,7 @@
 part proofs/routes
 
 import ./cheapest { Cheapest }
-import ./derivation { Derivation }
+import ./derivation { Derivation, Subtree }
 import ./hypergraph { Hypergraph, Plan }
 
 // An alternative, and the subproblem that it belongs to.
@@ -100,12 +100,17 @@ pub const detour_version = 1
 // Describes the cheapest solution that takes this step, by how it solves each subproblem on the way
 // there. Some solution of the goal has to take the step.
 pub fn detour(shape: Hypergraph, routes: [Route?], target: Step) -> Map<Size, Derivation> {
+  claim every problem, link in result { is_link(shape, routes, target, problem, link) }
+
   var chain = Map<Size, Derivation>(), problem = target.problem
   chain[problem] = derivation.starting_with(shape, target.alternative)
   while routes[problem]?.last_step is some(step) {
+    invariant every on_chain, link in chain { is_link(shape, routes, target, on_chain, link) }
+
     var parent = derivation.starting_with(shape, step.alternative)
     at = shape.needs_of(step.alternative).find(problem) else panic("a route ends at a need")
     parent.versions[at] = detour_version
+    prove leads_on(shape, routes, step.problem, parent, at)
     chain[step.problem] = parent
     problem = step.problem
   }
@@ -120,6 +125,38 @@ pub spec fn takes(shape: Hypergraph, problem: Int, plan: Plan, step: Step) -> Bo
   needs = shape.need_list(plan.alternative)
   (problem == step.problem and plan.alternative == step.alternative)
     or any at, part in plan.parts { at < needs.size and takes(shape, needs[at], part, step) }
+}
+
+// How a detour solves a subproblem: by the target itself, or by the next step toward it.
+pub spec fn is_link(
+  shape: Hypergraph,
+  routes: [Route?],
+  target: Step,
+  problem: Int,
+  link: Derivation,
+) -> Bool {
+  (problem == target.problem and link.is_start_of(shape, target.alternative))
+    or any at in 0..link.versions.size { leads_on(shape, routes, problem, link, at) }
+}
+
+// The link is the last step of the route to its need at this position, and only that need detours.
+spec fn leads_on(
+  shape: Hypergraph,
+  routes: [Route?],
+  problem: Int,
+  link: Derivation,
+  at: Int,
+) -> Bool {
+  needs = shape.need_list(link.alternative)
+  0 <= at < needs.size
+    and link.versions.size == needs.size
+    and (every other, version in link.versions {
+      version == if other == at { detour_version } else { 0 }
+    })
+    and needs[at] < routes.size
+    and routes[needs[at]]?.last_step is some(step)
+    and step.problem == problem
+    and step.alternative == link.alternative
 }
 
 // Each route is a real chain from the goal, and no step would give a shorter one.

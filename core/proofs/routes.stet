@@ -63,3 +63,94 @@ proof fn gap_is_within_total(lows: [Int], highs: [Int], at: Int) {
   prove lows[..at].sum() <= highs[..at].sum()
   prove lows[at + 1..].sum() <= highs[at + 1..].sum()
 }
+
+// Each subtree is its subproblem's cheapest, or else is on the way to the target.
+pub spec fn is_detour(
+  shape: Hypergraph,
+  best_of: [Cheapest?],
+  routes: [Route?],
+  target: Step,
+  subtrees: [Subtree],
+) -> Bool {
+  derivation.are_linked(shape, subtrees) and every subtree in subtrees {
+    if subtree.pick.version == 0 {
+      subtree.derivation.is_cheapest_of(shape, best_of, subtree.pick.problem)
+    } else {
+      is_link(shape, routes, target, subtree.pick.problem, subtree.derivation)
+    }
+  }
+}
+
+// The plan solves the subproblem, takes the target, and pays just the slack from there down to it.
+pub spec fn reaches(
+  shape: Hypergraph,
+  best_of: [Cheapest?],
+  routes: [Route?],
+  target: Step,
+  problem: Int,
+  plan: Plan,
+) -> Bool {
+  shape.is_solved_by(problem, plan)
+    and takes(shape, problem, plan, target)
+    and shape.plan_cost(plan) - cheapest.cost_at(best_of, problem)
+      == extra_through(shape, best_of, routes, target) - extra_at(routes, problem)
+}
+
+// By induction on the subtree: at most one of its children detours too.
+pub proof fn detour_reaches_target(
+  shape: Hypergraph,
+  best_of: [Cheapest?],
+  routes: [Route?],
+  target: Step,
+  subtrees: [Subtree],
+  at: Int,
+) {
+  require cheapest.is_optimal(shape, best_of), are_shortest(shape, best_of, routes)
+  require shape.offers(target.problem, target.alternative),
+    is_detour(shape, best_of, routes, target, subtrees)
+  require 0 <= at < subtrees.size, subtrees[at].pick.version > 0
+  decreases at
+  claim reaches(
+    shape,
+    best_of,
+    routes,
+    target,
+    subtrees[at].pick.problem,
+    derivation.plan_at(subtrees, at),
+  )
+
+  problem = subtrees[at].pick.problem
+  link = subtrees[at].derivation
+  plan = derivation.plan_at(subtrees, at)
+  needs = shape.need_list(plan.alternative)
+  lows = needs.map(need => cheapest.cost_at(best_of, need))
+  costs = plan.parts.map(part => shape.plan_cost(part))
+  derivation.plan_has_parts(shape, subtrees, at)
+  prove shape.plan_cost(plan) == shape.own_cost(plan.alternative) + costs.sum()
+  prove cheapest.exact_total(shape, best_of, plan.alternative)
+    == shape.own_cost(plan.alternative) + lows.sum()
+  prove every i in 0..needs.size {
+    if link.versions[i] == 0 {
+      shape.is_solved_by(needs[i], plan.parts[i]) and costs[i] == lows[i]
+    }
+  } by {
+    derivation.version_0_is_cheapest(shape, best_of, subtrees, subtrees[at].children[i])
+  }
+
+  prove if link.is_start_of(shape, target.alternative) { costs == lows }
+  prove every i in 0..needs.size {
+    if leads_on(shape, routes, problem, link, i) {
+      reaches(shape, best_of, routes, target, problem, plan)
+    }
+  } by {
+    detour_reaches_target(shape, best_of, routes, target, subtrees, subtrees[at].children[i])
+    prove costs == lows.with_item_at(i, costs[i])
+    prove costs.sum() - costs[i] == lows.sum() - lows[i]
+    prove shape.plan_cost(plan) - cheapest.exact_total(shape, best_of, plan.alternative)
+      == costs[i] - lows[i]
+    prove extra_at(routes, needs[i]) - extra_at(routes, problem)
+      == cheapest.exact_total(shape, best_of, plan.alternative) - cheapest.cost_at(best_of, problem)
+    prove shape.is_solved_by(problem, plan)
+    prove takes(shape, problem, plan, target)
+  }
+}
