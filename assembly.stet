@@ -71,7 +71,7 @@ spec fn Solutions.is_derived(self, source: Source, pick: Pick, given: Derivation
 
   match source {
     :cheapest => false
-    :ranked(_) => true
+    :ranked(ranks) => ranks.gives(pick, given)
     :detour(chain) => chain.get(pick.problem) == given
   }
 }

@@ -2,7 +2,7 @@
 
 pub module
 
-part assembly, discovery, proofs/assembly
+part assembly, discovery, proofs/assembly, proofs/ranking
 
 import big { Nat }
 import ./core/cheapest { Cheapest }
@@ -130,26 +130,58 @@ pub fn Solutions.best(self) -> Tree<Problem, Label>? {
 
 // The `limit` cheapest solutions, or all of them if there are fewer, in the order of `ranked`.
 pub fn Solutions.top(self, limit: Size) -> List<Tree<Problem, Label>> fails CostOverflow {
+  claim if succeeds { result.size <= limit and @table.is_ranking(result) }
+
   var trees = List<Tree<Problem, Label>>(), ranking = @ranked()
-  while trees.size < limit and ranking.next() is some(next) { trees.push(next) }
+  while trees.size < limit and ranking.next() is some(next) {
+    invariant identical(trees, ranking.given) and identical(ranking.solutions, self)
+
+    trees.push(next)
+  }
+
   trees
 }
 
 // Every solution once, from the cheapest up, starting with `best`. Each is only worked out when
 // it's asked for, so a loop can run until it finds one that it likes.
 pub fn Solutions.ranked(self) -> Ranking<Problem, Label> {
-  Ranking { solutions: self, ranks: Ranks.new(), next_rank: 0 }
+  Ranking {
+    solutions: self,
+    ranks: Ranks.new(),
+    next_rank: 0,
+    given: proof_only([]),
+    traces: proof_only([]),
+  }
 }
 
 pub type Ranking<Problem: Key + Copy + Owned + Shown, Label: Key + Copy + Owned + Shown> {
   solutions: read Solutions<Problem, Label>,
   ranks: Ranks,
   next_rank: Size,
+  // Every tree that `next` has returned, and how each was built.
+  given: ProofOnly<List<Tree<Problem, Label>>>,
+  traces: ProofOnly<List<Trace>>,
+}
+  claim @solutions.table.is_ranking(@given)
+  claim @ranks.is_sound(@solutions.table.shape, @solutions.best_of)
+  claim @given.size == @next_rank and @solutions.are_first_versions(@ranks, @given, @traces)
+
+// Each of these trees is a solution, and no two have the same tree of labels.
+spec fn Table.is_ranking(self, trees: [Tree<Problem, Label>]) -> Bool {
+  every at, later in trees {
+    @has_solution(later) and every earlier in 0..at { not tree.look_alike(trees[earlier], later) }
+  }
 }
 
 pub Ranking<Problem, Label> is Iterator {
   // After a failure it stays where it was, so that no solution is skipped unnoticed.
   fn next(edit self) -> Tree<Problem, Label>? fails CostOverflow {
+    claim identical(@solutions, old @solutions)
+    claim identical(
+      @given,
+      if succeeds and result is some(next) { old @given + [next] } else { old @given },
+    )
+
     shape = @solutions.table.shape
     best_of = @solutions.best_of
     if @solutions.best_cost() is none or not @ranks.reach(shape, best_of, @next_rank) {
@@ -158,6 +190,9 @@ pub Ranking<Problem, Label> is Iterator {
 
     found = @solutions.assemble(@next_rank, :ranked(@ranks))
     @next_rank += 1
+    @given = proof_only(@given + [found.tree])
+    @traces = proof_only(@traces + [found.trace])
+    proof first_versions_are_ranking(@solutions, @ranks, @given, @traces)
     found.tree
   }
 }

@@ -53,10 +53,11 @@ pub spec fn Derivation.is_cheapest_of(
 pub spec data Trace { subtrees: List<Subtree>, root: Int }
 
 // Whether this is the whole of that version of the goal.
-pub spec fn Trace.builds(self, shape: Hypergraph, version: Size) -> Bool {
+pub spec fn Trace.builds(self, shape: Hypergraph, version: Int) -> Bool {
   are_linked(shape, @subtrees)
     and 0 <= @root < @subtrees.size
-    and @subtrees[@root].pick == Pick { problem: hypergraph.goal, version }
+    and @subtrees[@root].pick.problem == hypergraph.goal
+    and @subtrees[@root].pick.version == version
 }
 
 pub spec fn Trace.plan(self) -> Plan { plan_at(@subtrees, @root) }

@@ -7,8 +7,10 @@
 // A solution only advances the need that its own predecessor advanced, or a later one. So each
 // list of versions has just one predecessor, and no solution is proposed twice.
 
+part proofs/ranks
+
 import ./cheapest { Cheapest }
-import ./derivation { Derivation, Pick }
+import ./derivation { Derivation, Pick, Subtree }
 import ./hypergraph { Hypergraph }
 
 // Holds a queue for each subproblem that has been asked for more than its cheapest solution.
@@ -21,7 +23,17 @@ type Queue {
   // The last solution has yet to propose a successor for this need, and for each later one.
   next_need: Size,
   is_exhausted: Bool,
+  // The candidate that each solution was accepted from.
+  origins: ProofOnly<List<Candidate>>,
 }
+  claim @found.size > 0 and @origins.size == @found.size
+  claim every version, origin in @origins { is_made_from(@found, version, origin) }
+  claim every candidate in @origins + @candidates.items() {
+    was_proposed(@found, @next_need, candidate)
+  }
+  claim is_unmoved_after(@found[@found.size - 1].derivation, @next_need)
+  // Nothing is proposed twice.
+  claim (@origins + @candidates.items()).all_distinct(recipe)
 
 // An extra cost is measured from the subproblem's cheapest solution.
 type Found { derivation: Derivation, extra_cost: i128 }
@@ -38,9 +50,14 @@ pub fn Ranks.new() -> Ranks { Ranks { queues: Map() } }
 // Works out this version of the goal, and says whether there is one. The goal has to have a
 // solution.
 pub fn Ranks.reach(edit self, shape: Hypergraph, best_of: [Cheapest?], version: Size) -> Bool {
+  proved require cheapest.is_optimal(shape, best_of) and @is_sound(shape, best_of)
+  claim @is_sound(shape, best_of) and @extends(old self)
+
   if version == 0 { return true }
 
   loop {
+    invariant @is_sound(shape, best_of) and @extends(old self)
+
     queue = @queue_of(shape, best_of, hypergraph.goal)
     if version < queue.found.size { return true }
     if queue.is_exhausted { return false }
@@ -51,14 +68,21 @@ pub fn Ranks.reach(edit self, shape: Hypergraph, best_of: [Cheapest?], version: 
 // Describes a solution that has been reached, or a part of one. A subproblem may have no queue for
 // its version 0.
 pub fn Ranks.derive(self, pick: Pick) -> Derivation {
+  claim @gives(pick, result)
+
   @queues[pick.problem].found[pick.version].derivation
 }
 
 // Finds the goal's next solution, or marks its queue as exhausted. Each subproblem on the stack is
 // waiting for the next solution of the one above it.
 fn Ranks.find_next(edit self, shape: Hypergraph, best_of: [Cheapest?]) {
+  proved require cheapest.is_optimal(shape, best_of) and @is_sound(shape, best_of)
+  claim @is_sound(shape, best_of) and @extends(old self)
+
   var stack: List<Size> = [hypergraph.goal]
   while stack.last() is some(problem) {
+    invariant @is_sound(shape, best_of) and @extends(old self)
+
     wanted = @queues[problem].wanted(shape) else {
       @queues[problem].accept_cheapest(shape)
       _ = stack.pop()
@@ -82,9 +106,19 @@ fn Ranks.queue_of(edit self, shape: Hypergraph, best_of: [Cheapest?], problem: S
 }
 
 fn Queue.new(shape: Hypergraph, best_of: [Cheapest?], problem: Size) -> Queue {
+  claim if cheapest.is_optimal(shape, best_of) { result.belongs_to(shape, best_of, problem) }
+
   best = best_of[problem] else panic("a solution only needs subproblems that can be solved")
   var candidates = List<Candidate>()
   for alternative in shape.first_alternative(problem)..shape.alternatives_end(problem) {
+    invariant candidates.all_distinct(recipe)
+    invariant every earlier in candidates { shape.offers(problem, earlier.alternative) }
+    invariant every earlier in candidates {
+      earlier.advance is none
+        and earlier.alternative < alternative
+        and earlier.alternative != best.alternative
+    }
+
     if alternative == best.alternative { continue }
     total = cheapest.total_of(shape, best_of, alternative) else continue
     candidates.push(Candidate { extra_cost: total - best.cost, alternative, advance: none })
@@ -95,6 +129,9 @@ fn Queue.new(shape: Hypergraph, best_of: [Cheapest?], problem: Size) -> Queue {
     candidates: Heap.of(candidates, comes_first),
     next_need: 0,
     is_exhausted: false,
+    origins: proof_only(
+      [Candidate { extra_cost: 0, alternative: best.alternative, advance: none }]
+    ),
   }
 }
 
@@ -107,6 +144,14 @@ fn Queue.wanted(self, shape: Hypergraph) -> Pick? {
 
 // Proposes the next successor, which costs `rise` more than the last solution.
 fn Queue.propose(edit self, rise: i128) {
+  proved require @next_need < @found[@found.size - 1].derivation.versions.size
+  claim @found == old @found
+  claim @origins == old @origins
+  claim every candidate in @candidates.items() {
+    (old @candidates.items()).has(candidate)
+      or candidate.alternative == @found[@found.size - 1].derivation.alternative
+  }
+
   version = @found.size - 1
   candidate = Candidate {
     extra_cost: @found[version].extra_cost + rise,
@@ -114,11 +159,23 @@ fn Queue.propose(edit self, rise: i128) {
     advance: Advance { version, need: @next_need },
   }
 
+  spec before = @candidates.items()
   @candidates.push(candidate, comes_first)
+  proof permutation_distinct(
+    @origins + @candidates.items(),
+    @origins + before + [candidate],
+    recipe,
+  )
   @next_need += 1
 }
 
 fn Queue.accept_cheapest(edit self, shape: Hypergraph) {
+  claim (old @found).is_prefix_of(@found)
+  claim every problem: Size {
+    if (old self).has_alternatives_of(shape, problem) { @has_alternatives_of(shape, problem) }
+  }
+
+  spec before = @origins + @candidates.items()
   candidate = @candidates.pop(comes_first) else {
     @is_exhausted = true
     return
@@ -126,19 +183,71 @@ fn Queue.accept_cheapest(edit self, shape: Hypergraph) {
 
   accepted = match candidate.advance {
     none => derivation.starting_with(shape, candidate.alternative)
-    some(advance) => @advanced(advance)
+    some(advance) => advanced(@found, advance)
   }
 
   @found.push(Found { derivation: accepted, extra_cost: candidate.extra_cost })
   @next_need = candidate.advance?.need else 0
+  @origins = proof_only(@origins + [candidate])
+  proof permutation_distinct(@origins + @candidates.items(), before, recipe)
 }
 
-fn Queue.advanced(self, advance: Advance) -> Derivation {
-  var successor = @found[advance.version].derivation
+fn advanced(found: [Found], advance: Advance) -> Derivation {
+  var successor = found[advance.version].derivation
   successor.versions[advance.need] += 1
   successor
 }
 
 fn comes_first(a: Candidate, b: Candidate) -> Bool {
   (a.extra_cost, a.alternative) < (b.extra_cost, b.alternative)
+}
+
+// The definitions below are for claims, and are never compiled.
+
+// Each queue holds solutions of its own subproblem, starting with the cheapest.
+pub spec fn Ranks.is_sound(self, shape: Hypergraph, best_of: [Cheapest?]) -> Bool {
+  every problem, queue in @queues { queue.belongs_to(shape, best_of, problem) }
+}
+
+spec fn Queue.belongs_to(self, shape: Hypergraph, best_of: [Cheapest?], problem: Int) -> Bool {
+  @found[0].derivation.is_cheapest_of(shape, best_of, problem)
+    and @has_alternatives_of(shape, problem)
+}
+
+spec fn Queue.has_alternatives_of(self, shape: Hypergraph, problem: Int) -> Bool {
+  (every candidate in @candidates.items() { shape.offers(problem, candidate.alternative) })
+    and every solution in @found {
+      shape.offers(problem, solution.derivation.alternative)
+        and solution.derivation.versions.size
+          == shape.need_list(solution.derivation.alternative).size
+    }
+}
+
+// A version never changes once it has been found.
+pub spec fn Ranks.extends(self, earlier: Ranks) -> Bool {
+  every problem, queue in earlier.queues {
+    @queues.get(problem) is some(now) and queue.found.is_prefix_of(now.found)
+  }
+}
+
+pub spec fn Ranks.gives(self, pick: Pick, derived: Derivation) -> Bool {
+  @queues.get(pick.problem) is some(queue)
+    and pick.version < queue.found.size
+    and queue.found[pick.version].derivation == derived
+}
+
+// Whether each of these subtrees is the version that it says it is.
+pub spec fn Ranks.describes(
+  self,
+  shape: Hypergraph,
+  best_of: [Cheapest?],
+  subtrees: [Subtree],
+) -> Bool {
+  derivation.are_linked(shape, subtrees) and every subtree in subtrees {
+    if subtree.pick.version == 0 {
+      subtree.derivation.is_cheapest_of(shape, best_of, subtree.pick.problem)
+    } else {
+      @gives(subtree.pick, subtree.derivation)
+    }
+  }
 }

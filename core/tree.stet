@@ -166,3 +166,15 @@ pub spec fn children_of<Problem: Owned, Label: Owned>(
 ) -> [Tree<Problem, Label>] {
   tree.node().children.map(child => Tree { forest: tree.forest, root: child })
 }
+
+// Whether two trees have the same shape and the same labels, whatever else they hold.
+pub spec fn look_alike<Problem: Owned, Label: Owned + Equal>(
+  a: Tree<Problem, Label>,
+  b: Tree<Problem, Label>,
+) -> Bool {
+  decreases a.root
+
+  a.label() == b.label()
+    and children_of(a).size == children_of(b).size
+    and every at, child in children_of(a) { look_alike(child, children_of(b)[at]) }
+}

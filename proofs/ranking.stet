@@ -1,0 +1,96 @@
+// The proof that ranked trees never repeat.
+
+part of recurrence
+
+// Whether these trees show versions 0, 1, 2 and so on of the goal.
+spec fn Solutions.are_first_versions(
+  self,
+  ranks: Ranks,
+  trees: [Tree<Problem, Label>],
+  traces: [Trace],
+) -> Bool {
+  traces.size == trees.size and every version, trace in traces {
+    trace.builds(@table.shape, version)
+      and ranks.describes(@table.shape, @best_of, trace.subtrees)
+      and @table.spells(trees[version], hypergraph.goal, trace.plan())
+  }
+}
+
+// Different versions have different plans, and so different labels.
+proof fn first_versions_are_ranking<Problem: Key + Copy + Owned + Shown, Label: Key + Copy + Owned + Shown>(
+  solutions: Solutions<Problem, Label>,
+  found: Ranks,
+  trees: [Tree<Problem, Label>],
+  traces: [Trace],
+) {
+  table = solutions.table
+
+  require found.is_sound(table.shape, solutions.best_of),
+    solutions.are_first_versions(found, trees, traces)
+
+  claim table.is_ranking(trees)
+
+  prove every at in 0..trees.size {
+    table.shape.is_solved_by(hypergraph.goal, traces[at].plan())
+  } by {
+    ranks.version_is_solution(
+      found,
+      table.shape,
+      solutions.best_of,
+      traces[at].subtrees,
+      traces[at].root,
+    )
+  }
+
+  prove every b in 0..trees.size {
+    every a in 0..b { not tree.look_alike(trees[a], trees[b]) }
+  } by {
+    if tree.look_alike(trees[a], trees[b]) {
+      labels_decide_plan(
+        table,
+        hypergraph.goal,
+        trees[a],
+        traces[a].plan(),
+        trees[b],
+        traces[b].plan(),
+      )
+      ranks.plan_decides_version(
+        found,
+        table.shape,
+        solutions.best_of,
+        traces[a].subtrees,
+        traces[a].root,
+        traces[b].subtrees,
+        traces[b].root,
+      )
+    }
+  }
+}
+
+// By induction on the plan: a label names just one of its subproblem's alternatives.
+proof fn labels_decide_plan<Problem: Key + Copy + Owned + Shown, Label: Key + Copy + Owned + Shown>(
+  table: Table<Problem, Label>,
+  number: Int,
+  left: Tree<Problem, Label>,
+  a: Plan,
+  right: Tree<Problem, Label>,
+  b: Plan,
+) {
+  require table.shape.is_solved_by(number, a), table.spells(left, number, a)
+  require table.shape.is_solved_by(number, b), table.spells(right, number, b)
+  require tree.look_alike(left, right)
+  claim identical(a, b)
+
+  needs = table.shape.need_list(a.alternative)
+  prove a.alternative == b.alternative
+  prove every at in 0..needs.size { identical(a.parts[at], b.parts[at]) } by {
+    labels_decide_plan(
+      table,
+      needs[at],
+      tree.children_of(left)[at],
+      a.parts[at],
+      tree.children_of(right)[at],
+      b.parts[at],
+    )
+  }
+}
