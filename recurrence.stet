@@ -166,10 +166,13 @@ pub type Ranking<Problem: Key + Copy + Owned + Shown, Label: Key + Copy + Owned 
   claim @ranks.is_sound(@solutions.table.shape, @solutions.best_of)
   claim @given.size == @next_rank and @solutions.are_first_versions(@ranks, @given, @traces)
 
-// Each of these trees is a solution, and no two have the same tree of labels.
+// Each of these trees is a solution, no two have the same tree of labels, and none is cheaper than
+// an earlier one.
 spec fn Table.is_ranking(self, trees: [Tree<Problem, Label>]) -> Bool {
   every at, later in trees {
-    @has_solution(later) and every earlier in 0..at { not tree.look_alike(trees[earlier], later) }
+    @has_solution(later) and every earlier in 0..at {
+      not tree.look_alike(trees[earlier], later) and trees[earlier].cost() <= later.cost()
+    }
   }
 }
 

@@ -7,7 +7,7 @@
 // A solution only advances the need that its own predecessor advanced, or a later one. So each
 // list of versions has just one predecessor, and no solution is proposed twice.
 
-part proofs/ranks
+part proofs/ranks, proofs/rank_costs
 
 import ./cheapest { Cheapest }
 import ./derivation { Derivation, Pick, Subtree }
@@ -34,6 +34,15 @@ type Queue {
   claim is_unmoved_after(@found[@found.size - 1].derivation, @next_need)
   // Nothing is proposed twice.
   claim (@origins + @candidates.items()).all_distinct(recipe)
+  // The solutions are in order, and no candidate is cheaper than the last of them.
+  claim @found[0].extra_cost == 0 and is_heap(@candidates.items(), comes_first)
+  claim every version, solution in @found {
+    solution.extra_cost == @origins[version].extra_cost
+      and every earlier in 0..version { @found[earlier].extra_cost <= solution.extra_cost }
+  }
+  claim every candidate in @candidates.items() {
+    candidate.extra_cost >= @found[@found.size - 1].extra_cost
+  }
 
 // An extra cost is measured from the subproblem's cheapest solution.
 type Found { derivation: Derivation, extra_cost: i128 }
@@ -58,7 +67,8 @@ pub fn Ranks.reach(edit self, shape: Hypergraph, best_of: [Cheapest?], version: 
   loop {
     invariant @is_sound(shape, best_of) and @extends(old self)
 
-    queue = @queue_of(shape, best_of, hypergraph.goal)
+    at = @open(shape, best_of, hypergraph.goal)
+    queue = @queues.value_at(at)
     if version < queue.found.size { return true }
     if queue.is_exhausted { return false }
     @find_next(shape, best_of)
@@ -84,34 +94,57 @@ fn Ranks.find_next(edit self, shape: Hypergraph, best_of: [Cheapest?]) {
     invariant @is_sound(shape, best_of) and @extends(old self)
 
     wanted = @queues[problem].wanted(shape) else {
+      spec before = self
       @queues[problem].accept_cheapest(shape)
+      proof growth_keeps_sound(before, self, shape, best_of, problem)
       _ = stack.pop()
       continue
     }
 
-    below = @queue_of(shape, best_of, wanted.problem)
+    at = @open(shape, best_of, wanted.problem)
+    below = @queues.value_at(at)
+    spec before = self
     if wanted.version < below.found.size {
       rise = below.found[wanted.version].extra_cost - below.found[wanted.version - 1].extra_cost
       @queues[problem].propose(rise)
+      proof growth_keeps_sound(before, self, shape, best_of, problem)
     } else if below.is_exhausted {
       @queues[problem].next_need += 1
+      proof growth_keeps_sound(before, self, shape, best_of, problem)
     } else {
       stack.push(wanted.problem)
     }
   }
 }
 
-fn Ranks.queue_of(edit self, shape: Hypergraph, best_of: [Cheapest?], problem: Size) -> edit Queue {
-  @queues.get_or_insert_by(problem, () => Queue.new(shape, best_of, problem))
+// Returns the position of the subproblem's queue, which it starts if there's none yet.
+fn Ranks.open(edit self, shape: Hypergraph, best_of: [Cheapest?], problem: Size) -> Size {
+  proved require cheapest.is_optimal(shape, best_of) and @is_sound(shape, best_of)
+  claim @is_sound(shape, best_of) and @extends(old self)
+  claim @queues.position(problem) == result
+  claim every other, queue in old @queues { identical(@queues[other], queue) }
+
+  if @queues.position(problem) is some(at) { return at }
+  @queues[problem] = Queue.new(shape, best_of, problem)
+  @queues.size - 1
 }
 
 fn Queue.new(shape: Hypergraph, best_of: [Cheapest?], problem: Size) -> Queue {
-  claim if cheapest.is_optimal(shape, best_of) { result.belongs_to(shape, best_of, problem) }
+  proved require cheapest.is_optimal(shape, best_of)
+  claim result.belongs_to(shape, best_of, problem)
+  claim every candidate in result.proposed() {
+    candidate.advance is none
+      and candidate.extra_cost == slack(shape, best_of, problem, candidate.alternative)
+  }
 
   best = best_of[problem] else panic("a solution only needs subproblems that can be solved")
   var candidates = List<Candidate>()
   for alternative in shape.first_alternative(problem)..shape.alternatives_end(problem) {
     invariant candidates.all_distinct(recipe)
+    invariant every earlier in candidates {
+      0 <= earlier.extra_cost == slack(shape, best_of, problem, earlier.alternative)
+    }
+
     invariant every earlier in candidates { shape.offers(problem, earlier.alternative) }
     invariant every earlier in candidates {
       earlier.advance is none
@@ -144,12 +177,15 @@ fn Queue.wanted(self, shape: Hypergraph) -> Pick? {
 
 // Proposes the next successor, which costs `rise` more than the last solution.
 fn Queue.propose(edit self, rise: i128) {
-  proved require @next_need < @found[@found.size - 1].derivation.versions.size
+  proved require @next_need < @found[@found.size - 1].derivation.versions.size and rise >= 0
   claim @found == old @found
   claim @origins == old @origins
   claim every candidate in @candidates.items() {
+    last = @found[@found.size - 1]
     (old @candidates.items()).has(candidate)
-      or candidate.alternative == @found[@found.size - 1].derivation.alternative
+      or (candidate.alternative == last.derivation.alternative
+        and candidate.extra_cost == last.extra_cost + rise
+        and candidate.advance == Advance { version: @found.size - 1, need: old @next_need })
   }
 
   version = @found.size - 1
@@ -171,6 +207,7 @@ fn Queue.propose(edit self, rise: i128) {
 
 fn Queue.accept_cheapest(edit self, shape: Hypergraph) {
   claim (old @found).is_prefix_of(@found)
+  claim every candidate in @proposed() { (old self).proposed().has(candidate) }
   claim every problem: Size {
     if (old self).has_alternatives_of(shape, problem) { @has_alternatives_of(shape, problem) }
   }
@@ -204,9 +241,14 @@ fn comes_first(a: Candidate, b: Candidate) -> Bool {
 
 // The definitions below are for claims, and are never compiled.
 
-// Each queue holds solutions of its own subproblem, starting with the cheapest.
+// Each queue holds solutions of its own subproblem, starting with the cheapest, at their true
+// costs.
 pub spec fn Ranks.is_sound(self, shape: Hypergraph, best_of: [Cheapest?]) -> Bool {
-  every problem, queue in @queues { queue.belongs_to(shape, best_of, problem) }
+  every problem, queue in @queues {
+    queue.belongs_to(shape, best_of, problem) and every candidate in queue.proposed() {
+      @has_price(shape, best_of, problem, queue.found, candidate)
+    }
+  }
 }
 
 spec fn Queue.belongs_to(self, shape: Hypergraph, best_of: [Cheapest?], problem: Int) -> Bool {

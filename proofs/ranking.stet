@@ -1,4 +1,4 @@
-// The proof that ranked trees never repeat.
+// The proof that ranked trees are in order, and never repeat.
 
 part of recurrence
 
@@ -29,6 +29,20 @@ proof fn first_versions_are_ranking<Problem: Key + Copy + Owned + Shown, Label: 
     solutions.are_first_versions(found, trees, traces)
 
   claim table.is_ranking(trees)
+
+  prove every b in 0..trees.size {
+    every a in 0..b { trees[a].cost() <= trees[b].cost() }
+  } by {
+    ranks.later_is_no_cheaper(
+      found,
+      table.shape,
+      solutions.best_of,
+      traces[a].subtrees,
+      traces[a].root,
+      traces[b].subtrees,
+      traces[b].root,
+    )
+  }
 
   prove every at in 0..trees.size {
     table.shape.is_solved_by(hypergraph.goal, traces[at].plan())
