@@ -219,7 +219,6 @@ pub fn Solutions.best_through(self, problem: Problem, label: Label) -> Tree<Prob
   proof routes.detour_reaches_target(
     @table.shape, @best_of, @route_to, step, found.trace.subtrees, found.trace.root,
   )
-  prove @table.makes_choice(found.trace.plan(), problem, label)
   found.tree
 }
 

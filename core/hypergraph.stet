@@ -70,17 +70,11 @@ fn Hypergraph.dependency_graph(self) -> Graph {
 
   var edges = Graph.new()
   for problem in 0..@problem_count() {
-    invariant edges.node_count == problem and edges.first_edge(problem) == edges.targets.size
-    invariant @has_edges_in(edges)
-
     spec start = edges.targets.size
     for alternative in @first_alternative(problem)..@alternatives_end(problem) {
-      invariant @has_edges_in(edges) and start <= edges.targets.size
       invariant @has_needs_in(problem, alternative, edges.targets, start, edges.targets.size)
 
-      spec before = edges.targets
       edges.add_all(@needs_of(alternative))
-      prove every at, need in @need_list(alternative) { edges.targets[before.size + at] == need }
     }
 
     edges.end_node()

@@ -105,12 +105,9 @@ pub fn detour(shape: Hypergraph, routes: [Route?], target: Step) -> Map<Size, De
   var chain = Map<Size, Derivation>(), problem = target.problem
   chain[problem] = derivation.starting_with(shape, target.alternative)
   while routes[problem]?.last_step is some(step) {
-    invariant every on_chain, link in chain { is_link(shape, routes, target, on_chain, link) }
-
     var parent = derivation.starting_with(shape, step.alternative)
     at = shape.needs_of(step.alternative).find(problem) else panic("a route ends at a need")
     parent.versions[at] = detour_version
-    prove leads_on(shape, routes, step.problem, parent, at)
     chain[step.problem] = parent
     problem = step.problem
   }

@@ -34,7 +34,6 @@ proof fn nodes_spell_plan<Problem: Key + Copy + Owned + Shown, Label: Key + Copy
   plan = derivation.plan_at(subtrees, tree.root_of(shown))
   needs = table.shape.need_list(plan.alternative)
   children = tree.children_of(shown)
-  derivation.plan_has_parts(table.shape, subtrees, tree.root_of(shown))
   prove every at in 0..needs.size {
     table.spells(children[at], needs[at], plan.parts[at])
       and children[at].cost() == table.shape.plan_cost(plan.parts[at])

@@ -95,8 +95,10 @@ proof fn labels_decide_plan<Problem: Key + Copy + Owned + Shown, Label: Key + Co
   require tree.look_alike(left, right)
   claim identical(a, b)
 
-  needs = table.shape.need_list(a.alternative)
+  // The two roots have the same label.
   prove a.alternative == b.alternative
+
+  needs = table.shape.need_list(a.alternative)
   prove every at in 0..needs.size { identical(a.parts[at], b.parts[at]) } by {
     labels_decide_plan(
       table,

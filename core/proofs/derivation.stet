@@ -36,7 +36,6 @@ pub proof fn version_0_is_cheapest(
 
   plan = plan_at(subtrees, at)
   needs = shape.need_list(plan.alternative)
-  plan_has_parts(shape, subtrees, at)
   prove every i in 0..needs.size {
     shape.is_solved_by(needs[i], plan.parts[i])
       and shape.plan_cost(plan.parts[i]) == cheapest.cost_at(best_of, needs[i])

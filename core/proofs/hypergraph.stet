@@ -1,4 +1,4 @@
-// The proofs that a recurrence which has an order has no loop.
+// The proofs that the order is bottom-up, and that such an order rules out a loop.
 
 part of hypergraph
 

@@ -65,28 +65,6 @@ proof fn growth_keeps_sound(
   } by {
     earlier = before.queues[other].found
     prove before.has_price(shape, best_of, other, earlier, candidate)
-    price_stays(before, after, shape, best_of, other, earlier, queue.found, candidate)
-  }
-}
-
-proof fn price_stays(
-  before: Ranks,
-  after: Ranks,
-  shape: Hypergraph,
-  best_of: [Cheapest?],
-  problem: Int,
-  earlier: [Found],
-  found: [Found],
-  candidate: Candidate,
-) {
-  require after.extends(before), earlier.is_prefix_of(found)
-  require before.has_price(shape, best_of, problem, earlier, candidate)
-  claim after.has_price(shape, best_of, problem, found, candidate)
-
-  if candidate.advance is some(advance) {
-    need = shape.need_list(candidate.alternative)[advance.need]
-    prove found[advance.version] == earlier[advance.version]
-    prove before.queues[need].found.is_prefix_of(after.queues[need].found)
   }
 }
 
@@ -117,13 +95,11 @@ proof fn rises_add_up(
 
   origin = queue.origins[version]
   extras = ranks.extras(shape, made)
-  prove queue.proposed()[version] == origin
   prove ranks.has_price(shape, best_of, problem, queue.found, origin)
   if origin.advance is some(advance) {
     before = ranks.extras(shape, queue.found[advance.version].derivation)
     rises_add_up(ranks, shape, best_of, problem, advance.version)
     prove extras == before.with_item_at(advance.need, extras[advance.need])
-    prove extras.sum() - extras[advance.need] == before.sum() - before[advance.need]
   } else {
     prove every extra in extras { extra == 0 }
     prove extras.sum() == 0
@@ -159,9 +135,6 @@ proof fn extra_cost_is_true(
   extras = ranks.extras(shape, subtrees[at].derivation)
   derivation.plan_has_parts(shape, subtrees, at)
   rises_add_up(ranks, shape, best_of, pick.problem, pick.version)
-  prove shape.plan_cost(plan) == shape.own_cost(plan.alternative) + costs.sum()
-  prove cheapest.exact_total(shape, best_of, plan.alternative)
-    == shape.own_cost(plan.alternative) + lows.sum()
   prove every i in 0..costs.size { costs[i] == lows[i] + extras[i] } by {
     extra_cost_is_true(ranks, shape, best_of, subtrees, subtrees[at].children[i])
   }
@@ -185,6 +158,9 @@ pub proof fn later_is_no_cheaper(
   claim shape.plan_cost(derivation.plan_at(left, a))
     <= shape.plan_cost(derivation.plan_at(right, b))
 
+  // Both plans cost what their queue says, and a queue is in order.
   extra_cost_is_true(ranks, shape, best_of, left, a)
+
+  // The same for the later one.
   extra_cost_is_true(ranks, shape, best_of, right, b)
 }

@@ -46,13 +46,12 @@ proof fn solutions_differ(queue: Queue, a: Int, b: Int) {
   claim a == b
 
   all = queue.origins + queue.candidates.items()
-  prove all[a] == queue.origins[a] and all[b] == queue.origins[b]
-  prove was_proposed(queue.found, queue.next_need, all[a])
-    and was_proposed(queue.found, queue.next_need, all[b])
   if all[a].advance is some(left) {
     prove queue.found[a].derivation.versions[left.need] > 0
     if all[b].advance is some(right) {
       prove queue.found[b].derivation.versions[right.need] > 0
+
+      // Each advanced the last need whose version isn't 0.
       prove left.need == right.need
       solutions_differ(queue, left.version, right.version)
     }
@@ -60,6 +59,7 @@ proof fn solutions_differ(queue: Queue, a: Int, b: Int) {
     if all[b].advance is some(right) { prove queue.found[b].derivation.versions[right.need] > 0 }
   }
 
+  // A queue has just one candidate with this recipe.
   prove recipe(all[a]) == recipe(all[b])
 }
 
@@ -78,7 +78,6 @@ pub proof fn version_is_solution(
 
   plan = derivation.plan_at(subtrees, at)
   needs = shape.need_list(plan.alternative)
-  derivation.plan_has_parts(shape, subtrees, at)
   prove every i in 0..needs.size { shape.is_solved_by(needs[i], plan.parts[i]) } by {
     version_is_solution(ranks, shape, best_of, subtrees, subtrees[at].children[i])
   }
@@ -120,7 +119,6 @@ pub proof fn plan_decides_version(
 
   if ranks.queues.get(left[a].pick.problem) is some(queue) {
     prove queue.found[left[a].pick.version].derivation == left[a].derivation
-    prove queue.found[right[b].pick.version].derivation == right[b].derivation
     solutions_differ(queue, left[a].pick.version, right[b].pick.version)
   }
 }

@@ -32,13 +32,10 @@ pub proof fn no_plan_through_is_cheaper(
     needs[at] < best_of.size
       and best_of[needs[at]] is not none
       and cheapest.cost_at(best_of, needs[at]) <= shape.plan_cost(plan.parts[at])
-  } by {
-    cheapest.no_plan_is_cheaper(shape, best_of, needs[at], plan.parts[at])
   }
 
   first = Step { problem, alternative: plan.alternative }
   prove can_take(shape, best_of, routes, first) and is_no_shortcut(shape, best_of, routes, first)
-  prove cheapest.exact_total(shape, best_of, plan.alternative) <= shape.plan_cost(plan)
   prove every at in 0..needs.size {
     if takes(shape, needs[at], plan.parts[at], step) {
       can_take(shape, best_of, routes, step)
@@ -47,21 +44,7 @@ pub proof fn no_plan_through_is_cheaper(
     }
   } by {
     no_plan_through_is_cheaper(shape, best_of, routes, needs[at], plan.parts[at], step)
-    gap_is_within_total(
-      needs.map(need => cheapest.cost_at(best_of, need)),
-      plan.parts.map(part => shape.plan_cost(part)),
-      at,
-    )
   }
-}
-
-proof fn gap_is_within_total(lows: [Int], highs: [Int], at: Int) {
-  require 0 <= at < lows.size, lows.size == highs.size
-  require every i in 0..lows.size { lows[i] <= highs[i] }
-  claim highs[at] - lows[at] <= highs.sum() - lows.sum()
-
-  prove lows[..at].sum() <= highs[..at].sum()
-  prove lows[at + 1..].sum() <= highs[at + 1..].sum()
 }
 
 // Each subtree is its subproblem's cheapest, or else is on the way to the target.
@@ -126,9 +109,6 @@ pub proof fn detour_reaches_target(
   lows = needs.map(need => cheapest.cost_at(best_of, need))
   costs = plan.parts.map(part => shape.plan_cost(part))
   derivation.plan_has_parts(shape, subtrees, at)
-  prove shape.plan_cost(plan) == shape.own_cost(plan.alternative) + costs.sum()
-  prove cheapest.exact_total(shape, best_of, plan.alternative)
-    == shape.own_cost(plan.alternative) + lows.sum()
   prove every i in 0..needs.size {
     if link.versions[i] == 0 {
       shape.is_solved_by(needs[i], plan.parts[i]) and costs[i] == lows[i]
@@ -145,12 +125,9 @@ pub proof fn detour_reaches_target(
   } by {
     detour_reaches_target(shape, best_of, routes, target, subtrees, subtrees[at].children[i])
     prove costs == lows.with_item_at(i, costs[i])
-    prove costs.sum() - costs[i] == lows.sum() - lows[i]
     prove shape.plan_cost(plan) - cheapest.exact_total(shape, best_of, plan.alternative)
       == costs[i] - lows[i]
     prove extra_at(routes, needs[i]) - extra_at(routes, problem)
       == cheapest.exact_total(shape, best_of, plan.alternative) - cheapest.cost_at(best_of, problem)
-    prove shape.is_solved_by(problem, plan)
-    prove takes(shape, problem, plan, target)
   }
 }
