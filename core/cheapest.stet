@@ -13,13 +13,12 @@ pub data OutOfRange { problem: Size }
 // Returns an entry for each subproblem, which is none if it has no solution. A tie goes to the
 // alternative that was added first.
 pub fn find_all(shape: Hypergraph, bottom_up: [u32]) -> List<Cheapest?> fails OutOfRange {
-  proved require shape.is_bottom_up(bottom_up)
-  claim if succeeds { is_optimal(shape, result) }
+  claim if succeeds and shape.is_bottom_up(bottom_up) { is_optimal(shape, result) }
 
   var cheapest = List<Cheapest?>.filled(shape.problem_count(), none)
   for at, problem in bottom_up {
     invariant every done in 0..cheapest.size {
-      if hypergraph.place(bottom_up, done) < at {
+      if shape.is_bottom_up(bottom_up) and hypergraph.place(bottom_up, done) < at {
         is_best_entry(shape, cheapest, done, cheapest[done])
       }
     }

@@ -34,15 +34,8 @@ type Queue {
   claim is_unmoved_after(@found[@found.size - 1].derivation, @next_need)
   // Nothing is proposed twice.
   claim (@origins + @candidates.items()).all_distinct(recipe)
-  // The solutions are in order, and no candidate is cheaper than the last of them.
   claim @found[0].extra_cost == 0 and is_heap(@candidates.items(), comes_first)
-  claim every version, solution in @found {
-    solution.extra_cost == @origins[version].extra_cost
-      and every earlier in 0..version { @found[earlier].extra_cost <= solution.extra_cost }
-  }
-  claim every candidate in @candidates.items() {
-    candidate.extra_cost >= @found[@found.size - 1].extra_cost
-  }
+  claim every version, solution in @found { solution.extra_cost == @origins[version].extra_cost }
 
 // An extra cost is measured from the subproblem's cheapest solution.
 type Found { derivation: Derivation, extra_cost: i128 }
@@ -59,13 +52,12 @@ pub fn Ranks.new() -> Ranks { Ranks { queues: Map() } }
 // Works out this version of the goal, and says whether there is one. The goal has to have a
 // solution.
 pub fn Ranks.reach(edit self, shape: Hypergraph, best_of: [Cheapest?], version: Size) -> Bool {
-  proved require cheapest.is_optimal(shape, best_of) and @is_sound(shape, best_of)
-  claim @is_sound(shape, best_of) and @extends(old self)
+  claim @carries_on(old self, shape, best_of)
 
   if version == 0 { return true }
 
   loop {
-    invariant @is_sound(shape, best_of) and @extends(old self)
+    invariant @carries_on(old self, shape, best_of)
 
     at = @open(shape, best_of, hypergraph.goal)
     queue = @queues.value_at(at)
@@ -86,17 +78,19 @@ pub fn Ranks.derive(self, pick: Pick) -> Derivation {
 // Finds the goal's next solution, or marks its queue as exhausted. Each subproblem on the stack is
 // waiting for the next solution of the one above it.
 fn Ranks.find_next(edit self, shape: Hypergraph, best_of: [Cheapest?]) {
-  proved require cheapest.is_optimal(shape, best_of) and @is_sound(shape, best_of)
-  claim @is_sound(shape, best_of) and @extends(old self)
+  claim @carries_on(old self, shape, best_of)
 
   var stack: List<Size> = [hypergraph.goal]
   while stack.last() is some(problem) {
-    invariant @is_sound(shape, best_of) and @extends(old self)
+    invariant @carries_on(old self, shape, best_of)
 
     wanted = @queues[problem].wanted(shape) else {
       spec before = self
       @queues[problem].accept_cheapest(shape)
-      proof growth_keeps_sound(before, self, shape, best_of, problem)
+      proof if before.is_sound(shape, best_of) {
+        growth_keeps_sound(before, self, shape, best_of, problem)
+      }
+
       _ = stack.pop()
       continue
     }
@@ -107,10 +101,14 @@ fn Ranks.find_next(edit self, shape: Hypergraph, best_of: [Cheapest?]) {
     if wanted.version < below.found.size {
       rise = below.found[wanted.version].extra_cost - below.found[wanted.version - 1].extra_cost
       @queues[problem].propose(rise)
-      proof growth_keeps_sound(before, self, shape, best_of, problem)
+      proof if before.is_sound(shape, best_of) {
+        growth_keeps_sound(before, self, shape, best_of, problem)
+      }
     } else if below.is_exhausted {
       @queues[problem].next_need += 1
-      proof growth_keeps_sound(before, self, shape, best_of, problem)
+      proof if before.is_sound(shape, best_of) {
+        growth_keeps_sound(before, self, shape, best_of, problem)
+      }
     } else {
       stack.push(wanted.problem)
     }
@@ -119,8 +117,7 @@ fn Ranks.find_next(edit self, shape: Hypergraph, best_of: [Cheapest?]) {
 
 // Returns the position of the subproblem's queue, which it starts if there's none yet.
 fn Ranks.open(edit self, shape: Hypergraph, best_of: [Cheapest?], problem: Size) -> Size {
-  proved require cheapest.is_optimal(shape, best_of) and @is_sound(shape, best_of)
-  claim @is_sound(shape, best_of) and @extends(old self)
+  claim @carries_on(old self, shape, best_of)
   claim @queues.position(problem) == result
   claim every other, queue in old @queues { identical(@queues[other], queue) }
 
@@ -130,11 +127,11 @@ fn Ranks.open(edit self, shape: Hypergraph, best_of: [Cheapest?], problem: Size)
 }
 
 fn Queue.new(shape: Hypergraph, best_of: [Cheapest?], problem: Size) -> Queue {
-  proved require cheapest.is_optimal(shape, best_of)
-  claim result.belongs_to(shape, best_of, problem)
-  claim every candidate in result.proposed() {
-    candidate.advance is none
-      and candidate.extra_cost == slack(shape, best_of, problem, candidate.alternative)
+  claim if cheapest.is_optimal(shape, best_of) {
+    result.belongs_to(shape, best_of, problem) and every candidate in result.proposed() {
+      candidate.advance is none
+        and candidate.extra_cost == slack(shape, best_of, problem, candidate.alternative)
+    }
   }
 
   best = best_of[problem] else panic("a solution only needs subproblems that can be solved")
@@ -142,10 +139,12 @@ fn Queue.new(shape: Hypergraph, best_of: [Cheapest?], problem: Size) -> Queue {
   for alternative in shape.first_alternative(problem)..shape.alternatives_end(problem) {
     invariant candidates.all_distinct(recipe)
     invariant every earlier in candidates {
-      0 <= earlier.extra_cost == slack(shape, best_of, problem, earlier.alternative)
+      if cheapest.is_optimal(shape, best_of) {
+        shape.offers(problem, earlier.alternative)
+          and 0 <= earlier.extra_cost == slack(shape, best_of, problem, earlier.alternative)
+      }
     }
 
-    invariant every earlier in candidates { shape.offers(problem, earlier.alternative) }
     invariant every earlier in candidates {
       earlier.advance is none
         and earlier.alternative < alternative
@@ -177,7 +176,8 @@ fn Queue.wanted(self, shape: Hypergraph) -> Pick? {
 
 // Proposes the next successor, which costs `rise` more than the last solution.
 fn Queue.propose(edit self, rise: i128) {
-  proved require @next_need < @found[@found.size - 1].derivation.versions.size and rise >= 0
+  proved require @next_need < @found[@found.size - 1].derivation.versions.size
+  claim if (old self).is_in_order() and rise >= 0 { @is_in_order() }
   claim @found == old @found
   claim @origins == old @origins
   claim every candidate in @candidates.items() {
@@ -207,6 +207,7 @@ fn Queue.propose(edit self, rise: i128) {
 
 fn Queue.accept_cheapest(edit self, shape: Hypergraph) {
   claim (old @found).is_prefix_of(@found)
+  claim if (old self).is_in_order() { @is_in_order() }
   claim every candidate in @proposed() { (old self).proposed().has(candidate) }
   claim every problem: Size {
     if (old self).has_alternatives_of(shape, problem) { @has_alternatives_of(shape, problem) }
@@ -241,6 +242,19 @@ fn comes_first(a: Candidate, b: Candidate) -> Bool {
 
 // The definitions below are for claims, and are never compiled.
 
+// What each step of the search keeps.
+pub spec fn Ranks.carries_on(
+  self,
+  earlier: Ranks,
+  shape: Hypergraph,
+  best_of: [Cheapest?],
+) -> Bool {
+  @extends(earlier)
+    and if cheapest.is_optimal(shape, best_of) and earlier.is_sound(shape, best_of) {
+      @is_sound(shape, best_of)
+    }
+}
+
 // Each queue holds solutions of its own subproblem, starting with the cheapest, at their true
 // costs.
 pub spec fn Ranks.is_sound(self, shape: Hypergraph, best_of: [Cheapest?]) -> Bool {
@@ -254,6 +268,16 @@ pub spec fn Ranks.is_sound(self, shape: Hypergraph, best_of: [Cheapest?]) -> Boo
 spec fn Queue.belongs_to(self, shape: Hypergraph, best_of: [Cheapest?], problem: Int) -> Bool {
   @found[0].derivation.is_cheapest_of(shape, best_of, problem)
     and @has_alternatives_of(shape, problem)
+    and @is_in_order()
+}
+
+// The solutions are in order, and no candidate is cheaper than the last of them.
+spec fn Queue.is_in_order(self) -> Bool {
+  last = @found[@found.size - 1]
+  (every candidate in @candidates.items() { candidate.extra_cost >= last.extra_cost })
+    and every version, solution in @found {
+      every earlier in 0..version { @found[earlier].extra_cost <= solution.extra_cost }
+    }
 }
 
 spec fn Queue.has_alternatives_of(self, shape: Hypergraph, problem: Int) -> Bool {

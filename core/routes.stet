@@ -19,28 +19,33 @@ pub data Route { extra_cost: i128, last_step: Step?, is_in_best: Bool }
 
 // Returns an entry for each subproblem, which is none if no solution of the goal uses it.
 pub fn find_all(shape: Hypergraph, best_of: [Cheapest?], bottom_up: [u32]) -> List<Route?> {
-  proved require shape.is_bottom_up(bottom_up) and cheapest.is_optimal(shape, best_of)
-  claim are_shortest(shape, best_of, result)
+  spec is_ready = shape.is_bottom_up(bottom_up) and cheapest.is_optimal(shape, best_of)
+  claim if is_ready { are_shortest(shape, best_of, result) }
 
   var routes = List<Route?>.filled(shape.problem_count(), none)
   if best_of[hypergraph.goal] is none { return routes }
 
   routes[hypergraph.goal] = Route { extra_cost: 0, last_step: none, is_in_best: true }
   for at, problem in reverse bottom_up {
-    invariant are_real(shape, best_of, routes) and come_from(routes, bottom_up, at)
+    invariant if is_ready {
+      are_real(shape, best_of, routes) and come_from(routes, bottom_up, at)
+    }
+
     invariant every step: Step {
-      if hypergraph.place(bottom_up, step.problem) >= at {
+      if is_ready and hypergraph.place(bottom_up, step.problem) >= at {
         is_no_shortcut(shape, best_of, routes, step)
       }
     }
 
     for alternative in shape.first_alternative(problem)..shape.alternatives_end(problem) {
-      invariant are_real(shape, best_of, routes) and come_from(routes, bottom_up, at)
+      invariant if is_ready {
+        are_real(shape, best_of, routes) and come_from(routes, bottom_up, at)
+      }
+
       invariant every step: Step {
-        if hypergraph.place(bottom_up, step.problem) > at
-            or (step.problem == problem and step.alternative < alternative) {
-          is_no_shortcut(shape, best_of, routes, step)
-        }
+        is_done = hypergraph.place(bottom_up, step.problem) > at
+          or (step.problem == problem and step.alternative < alternative)
+        if is_ready and is_done { is_no_shortcut(shape, best_of, routes, step) }
       }
 
       route = through(shape, best_of, routes, Step { problem, alternative }) else continue
