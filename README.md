@@ -68,13 +68,27 @@ test/large.stet gave these times on one core. A hand-written loop that finds onl
 | A path a million deep | 1 million | 2 million | 0.1 s | 0.1 s | 1 s and 1 GB for 3 |
 
 ## What's proved
+`solve` copies your recurrence into a table, and a *solution* here is a solution of that table.
 - The search never expands a subproblem twice.
+- A table with a loop is never accepted, and nor is one in which a subproblem has two alternatives with the same label.
 - In every tree and subtree, the cost is its alternative's own cost plus the costs of its children.
-- No solution in the table is cheaper than `best_cost`, which is none only if there's no solution. Each subproblem's best cost is that of one of its alternatives, plus the best costs of what that one needs. This relies on the order of evaluation, which is checked on every call.
+- Each tree from `best`, `ranked`, `top` and `best_through` is a solution. All the way down, it has the table's subproblems, labels and costs, and a child for each need.
+- No solution is cheaper than `best_cost`, and `best` costs exactly that. Both are none just when there's no solution.
+- No two trees of one ranking, or of one call of `top`, have the same tree of labels, and none is cheaper than one before it.
+- `best_through` makes its choice, and no solution that makes it is cheaper. It costs exactly `extra_cost` more than the best, and is none just when no solution makes the choice. Each extra cost in `choices` is the same as `extra_cost`.
 
-The proofs are about the recurrences that `solve` accepts. Those of generic code are checked for a few subproblem and label types, such as Int and the demo's.
+### Where the proofs stop
+- They're about the calls that return. They don't show that a call ends, that it doesn't panic, or that it fails only when it should.
+- They don't show that the table holds what you gave, or that the ranking skips nothing. So it's only tested that `top(k)` gives the k cheapest.
+- Where `best_through` fails with `CostOverflow`, `extra_cost` is only proved not to be too high.
+- They assume the claims of std and of the `graph` package, which orders the table.
+- Those of generic code are checked for a few subproblem and label types, such as Int and the demo's.
+
+## What's checked at run time
+Before a loop is shown, each of its links is looked up in the table, and `solve` would panic rather than show a false one. That check is proved, and so is that the `Loop` names the subproblems that were checked. The search that finds the loop isn't.
 
 ## What's only tested
-- These are compared with a list of every solution, on small random recurrences: that `solve` accepts them, that the table and the trees hold just the alternatives and costs that you gave, that `best` costs `best_cost`, that the ranking is complete, in order and never repeats, the counts, `evaluate`, `best_through` and the extra costs.
-- On random recurrences, just the reachable subproblems are expanded, a loop is refused exactly when there is one, and the loop that's shown is real.
-- Examples cover repeated labels, costs at the ends of an Int's range, trees with 2^100 leaves and recurrences a million deep.
+- These are compared with a list of every solution, on small random recurrences: that `solve` accepts them, that the table holds just the alternatives and costs that you gave, that the ranking is complete and starts with `best`, that `top` gives its start, the counts, `choices`, `walk`, when two trees are equal, and what `evaluate` returns and weighs.
+- So are recurrences with costs at the ends of an Int's range. Each best cost, count, rank and extra cost is exact, and `CostOverflow` only comes from a cost that really doesn't fit.
+- On random recurrences, just the reachable subproblems are expanded, and `solve` fails with `Loop` exactly when there is one.
+- Examples cover ties, the failure for a repeated label, a tree's text and `labels`, that `evaluate` frees its values as it goes, trees with 2^100 leaves and recurrences a million deep.
