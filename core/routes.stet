@@ -49,7 +49,24 @@ pub fn find_all(shape: Hypergraph, best_of: [Cheapest?], bottom_up: [u32]) -> Li
       }
 
       route = through(shape, best_of, routes, Step { problem, alternative }) else continue
+      spec before = routes
       offer(edit routes, shape.needs_of(alternative), route)
+
+      // Only subproblems that are still to come have changed, and none for the worse.
+      prove every other in 0..routes.size {
+        if is_ready {
+          (hypergraph.place(bottom_up, other) < hypergraph.place(bottom_up, problem)
+              or routes[other] == before[other])
+            and if has_route(before, other) {
+              has_route(routes, other) and extra_at(routes, other) <= extra_at(before, other)
+            }
+        }
+      }
+
+      // This step is no shortcut now.
+      prove if is_ready {
+        is_no_shortcut(shape, best_of, routes, Step { problem, alternative })
+      }
     }
   }
 

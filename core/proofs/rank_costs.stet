@@ -139,6 +139,7 @@ proof fn extra_cost_is_true(
     extra_cost_is_true(ranks, shape, best_of, subtrees, subtrees[at].children[i])
   }
 
+  // So the parts together cost their best and all of those extras.
   prove costs.sum() == lows.sum() + extras.sum()
 }
 

@@ -127,6 +127,8 @@ pub proof fn detour_reaches_target(
     prove costs == lows.with_item_at(i, costs[i])
     prove shape.plan_cost(plan) - cheapest.exact_total(shape, best_of, plan.alternative)
       == costs[i] - lows[i]
+
+    // The route to that need is longer by just this alternative's slack.
     prove extra_at(routes, needs[i]) - extra_at(routes, problem)
       == cheapest.exact_total(shape, best_of, plan.alternative) - cheapest.cost_at(best_of, problem)
   }
