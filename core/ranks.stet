@@ -7,7 +7,7 @@
 // A solution only advances the need that its own predecessor advanced, or a later one. So each
 // list of versions has just one predecessor, and no solution is proposed twice.
 
-part proofs/ranks, proofs/rank_costs
+part proofs/ranks, proofs/rank_costs, proofs/rank_proposals
 
 import ./cheapest { Cheapest }
 import ./derivation { Derivation, Pick, Subtree }
@@ -53,6 +53,8 @@ pub fn Ranks.new() -> Ranks { Ranks { queues: Map() } }
 // solution.
 pub fn Ranks.reach(edit self, shape: Hypergraph, best_of: [Cheapest?], version: Size) -> Bool {
   claim @carries_on(old self, shape, best_of)
+  claim result == (version < @found_count(hypergraph.goal))
+  claim result or @has_ended(hypergraph.goal)
 
   if version == 0 { return true }
 
@@ -134,6 +136,9 @@ fn Queue.new(shape: Hypergraph, best_of: [Cheapest?], problem: Size) -> Queue {
     }
   }
 
+  claim result.has_every_start(shape, best_of, problem)
+  claim result.found.size == 1 and result.next_need == 0 and not result.is_exhausted
+
   best = best_of[problem] else panic("a solution only needs subproblems that can be solved")
   var candidates = List<Candidate>()
   for alternative in shape.first_alternative(problem)..shape.alternatives_end(problem) {
@@ -149,6 +154,12 @@ fn Queue.new(shape: Hypergraph, best_of: [Cheapest?], problem: Size) -> Queue {
       earlier.advance is none
         and earlier.alternative < alternative
         and earlier.alternative != best.alternative
+    }
+
+    invariant every earlier in shape.first_alternative(problem)..alternative {
+      if earlier != best.alternative and cheapest.is_usable(shape, best_of, earlier) {
+        any candidate in candidates { candidate.alternative == earlier }
+      }
     }
 
     if alternative == best.alternative { continue }
@@ -180,6 +191,8 @@ fn Queue.propose(edit self, rise: i128) {
   claim if (old self).is_in_order() and rise >= 0 { @is_in_order() }
   claim @found == old @found
   claim @origins == old @origins
+  claim @is_exhausted == old @is_exhausted
+  claim @keeps(old self) and @passes_over_no_more_than(old self)
   claim every candidate in @candidates.items() {
     last = @found[@found.size - 1]
     (old @candidates.items()).has(candidate)
@@ -211,6 +224,11 @@ fn Queue.accept_cheapest(edit self, shape: Hypergraph) {
   claim every candidate in @proposed() { (old self).proposed().has(candidate) }
   claim every problem: Size {
     if (old self).has_alternatives_of(shape, problem) { @has_alternatives_of(shape, problem) }
+  }
+
+  claim @keeps(old self)
+  claim if (old self).has_tried_every_need() and (old self).only_ends_when_empty() {
+    @only_ends_when_empty() and @passes_over_no_more_than(old self)
   }
 
   spec before = @origins + @candidates.items()
@@ -256,9 +274,9 @@ pub spec fn Ranks.carries_on(
 }
 
 // Each queue holds solutions of its own subproblem, starting with the cheapest, at their true
-// costs.
+// costs, and has overlooked none.
 pub spec fn Ranks.is_sound(self, shape: Hypergraph, best_of: [Cheapest?]) -> Bool {
-  every problem, queue in @queues {
+  @misses_nothing(shape, best_of) and every problem, queue in @queues {
     queue.belongs_to(shape, best_of, problem) and every candidate in queue.proposed() {
       @has_price(shape, best_of, problem, queue.found, candidate)
     }
@@ -294,6 +312,15 @@ pub spec fn Ranks.extends(self, earlier: Ranks) -> Bool {
   every problem, queue in earlier.queues {
     @queues.get(problem) is some(now) and queue.found.is_prefix_of(now.found)
   }
+}
+
+// Version 0 counts, even if its subproblem has no queue.
+pub spec fn Ranks.found_count(self, problem: Int) -> Int {
+  if @queues.get(problem) is some(queue) { queue.found.size } else { 1 }
+}
+
+pub spec fn Ranks.has_ended(self, problem: Int) -> Bool {
+  @queues.get(problem) is some(queue) and queue.is_exhausted
 }
 
 pub spec fn Ranks.gives(self, pick: Pick, derived: Derivation) -> Bool {

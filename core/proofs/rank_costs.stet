@@ -56,8 +56,12 @@ proof fn growth_keeps_sound(
     before.has_price(shape, best_of, problem, before.queues[problem].found, candidate)
   }
 
+  require after.queues[problem].keeps(before.queues[problem])
+  require after.queues[problem].only_ends_when_empty()
+  require before.excuses(shape, after.queues[problem])
   claim after.is_sound(shape, best_of)
 
+  growth_misses_nothing(before, after, shape, best_of, problem)
   prove every other, queue in after.queues {
     every candidate in queue.proposed() {
       after.has_price(shape, best_of, other, queue.found, candidate)
