@@ -131,6 +131,8 @@ pub fn Solutions.best(self) -> Tree<Problem, Label>? {
 // The `limit` cheapest solutions, or all of them if there are fewer, in the order of `ranked`.
 pub fn Solutions.top(self, limit: Size) -> List<Tree<Problem, Label>> fails CostOverflow {
   claim if succeeds { result.size <= limit and @table.is_ranking(result) }
+  claim if succeeds { @table.are_cheapest(result) }
+  claim if succeeds and result.size < limit { @table.are_all(result) }
 
   var trees = List<Tree<Problem, Label>>(), ranking = @ranked()
   while trees.size < limit and ranking.next() is some(next) {
@@ -163,6 +165,7 @@ pub type Ranking<Problem: Key + Copy + Owned + Shown, Label: Key + Copy + Owned 
   traces: ProofOnly<List<Trace>>,
 }
   claim @solutions.table.is_ranking(@given)
+  claim @solutions.table.are_cheapest(@given)
   claim @ranks.is_sound(@solutions.table.shape, @solutions.best_of)
   claim @given.size == @next_rank and @solutions.are_first_versions(@ranks, @given, @traces)
 
@@ -176,6 +179,25 @@ spec fn Table.is_ranking(self, trees: [Tree<Problem, Label>]) -> Bool {
   }
 }
 
+// No solution that's missing from these trees is cheaper than one of them.
+spec fn Table.are_cheapest(self, trees: [Tree<Problem, Label>]) -> Bool {
+  every plan: Plan {
+    if @is_missing(plan, trees) {
+      every listed in trees { listed.cost() <= @shape.plan_cost(plan) }
+    }
+  }
+}
+
+spec fn Table.are_all(self, trees: [Tree<Problem, Label>]) -> Bool {
+  every plan: Plan { not @is_missing(plan, trees) }
+}
+
+// Whether the plan is a solution that none of these trees shows.
+spec fn Table.is_missing(self, plan: Plan, trees: [Tree<Problem, Label>]) -> Bool {
+  @shape.is_solved_by(hypergraph.goal, plan)
+    and every listed in trees { not @spells(listed, hypergraph.goal, plan) }
+}
+
 pub Ranking<Problem, Label> is Iterator {
   // After a failure it stays where it was, so that no solution is skipped unnoticed.
   fn next(edit self) -> Tree<Problem, Label>? fails CostOverflow {
@@ -185,9 +207,13 @@ pub Ranking<Problem, Label> is Iterator {
       if succeeds and result is some(next) { old @given + [next] } else { old @given },
     )
 
+    // It only ends when it has given every solution.
+    claim if succeeds and result is none { @solutions.table.are_all(@given) }
+
     shape = @solutions.table.shape
     best_of = @solutions.best_of
     if @solutions.best_cost() is none or not @ranks.reach(shape, best_of, @next_rank) {
+      proof first_versions_are_cheapest(@solutions, @ranks, @given, @traces)
       return none
     }
 
@@ -196,6 +222,7 @@ pub Ranking<Problem, Label> is Iterator {
     @given = proof_only(@given + [found.tree])
     @traces = proof_only(@traces + [found.trace])
     proof first_versions_are_ranking(@solutions, @ranks, @given, @traces)
+    proof first_versions_are_cheapest(@solutions, @ranks, @given, @traces)
     found.tree
   }
 }

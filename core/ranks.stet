@@ -7,11 +7,11 @@
 // A solution only advances the need that its own predecessor advanced, or a later one. So each
 // list of versions has just one predecessor, and no solution is proposed twice.
 
-part proofs/ranks, proofs/rank_costs, proofs/rank_proposals
+part proofs/ranks, proofs/rank_costs, proofs/rank_proposals, proofs/rank_coverage
 
 import ./cheapest { Cheapest }
-import ./derivation { Derivation, Pick, Subtree }
-import ./hypergraph { Hypergraph }
+import ./derivation { Derivation, Pick, Subtree, Trace }
+import ./hypergraph { Hypergraph, Plan }
 
 // Holds a queue for each subproblem that has been asked for more than its cheapest solution.
 pub type Ranks { queues: Map<Size, Queue> }

@@ -1,4 +1,4 @@
-// The proof that ranked trees are in order, and never repeat.
+// The proof that ranked trees are in order, never repeat and skip nothing.
 
 part of recurrence
 
@@ -77,6 +77,37 @@ proof fn first_versions_are_ranking<Problem: Key + Copy + Owned + Shown, Label: 
         traces[b].subtrees,
         traces[b].root,
       )
+    }
+  }
+}
+
+// A solution that's missing has a later version, so there's none once the versions have run out.
+proof fn first_versions_are_cheapest<Problem: Key + Copy + Owned + Shown, Label: Key + Copy + Owned + Shown>(
+  solutions: Solutions<Problem, Label>,
+  found: Ranks,
+  trees: [Tree<Problem, Label>],
+  traces: [Trace],
+) {
+  table = solutions.table
+  have_run_out = solutions.best_of[hypergraph.goal] is none
+    or (found.has_ended(hypergraph.goal) and found.found_count(hypergraph.goal) <= trees.size)
+
+  require found.is_sound(table.shape, solutions.best_of),
+    solutions.are_first_versions(found, trees, traces)
+
+  claim table.are_cheapest(trees)
+  claim if have_run_out { table.are_all(trees) }
+
+  prove every plan: Plan {
+    if table.is_missing(plan, trees) {
+      not have_run_out and every listed in trees { listed.cost() <= table.shape.plan_cost(plan) }
+    }
+  } by {
+    cheapest.no_plan_is_cheaper(table.shape, solutions.best_of, hypergraph.goal, plan)
+    ranks.first_versions_skip_nothing(found, table.shape, solutions.best_of, traces, plan)
+    prove every at in 0..traces.size {
+      table.spells(trees[at], hypergraph.goal, traces[at].plan())
+        and not identical(traces[at].plan(), plan)
     }
   }
 }
