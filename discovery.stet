@@ -81,6 +81,7 @@ fn discover<Problem: Key + Copy + Owned + Shown, Label: Key + Copy + Owned + Sho
   goal: Problem,
   expand: fn(Problem, edit Alternatives<Problem, Label>) fails E,
 ) -> Table<Problem, Label> fails RepeatedLabel | E {
+  claim if succeeds { result.problems.position(goal) == hypergraph.goal }
   claim before call_expand<Problem, Label>(current, _, _) {
     call_expand never failed
       and every call_expand<Problem, Label>(earlier, _, _) returned _ { earlier != current }

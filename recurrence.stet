@@ -58,6 +58,9 @@ pub fn solve<Problem: Key + Copy + Owned + Shown, Label: Key + Copy + Owned + Sh
   goal: Problem,
   expand: fn(Problem, edit Alternatives<Problem, Label>) fails E,
 ) -> Solutions<Problem, Label> fails RepeatedLabel | Loop | CostOverflow | E {
+  // The subproblem that every answer solves is the one that was asked about.
+  claim if succeeds { result.table.problems.position(goal) == hypergraph.goal }
+
   // A recurrence that's accepted has no loop.
   claim every numbers: List<u32> {
     if succeeds { not result.table.shape.is_loop(numbers) }
@@ -278,6 +281,18 @@ pub data Choice<Label> { label: Label, own_cost: Int, extra_cost: i128? }
 // the goal can't reach.
 pub fn Solutions.choices(self, problem: Problem) -> List<Choice<Label>> {
   claim every choice in result { choice.extra_cost == @extra_cost(problem, choice.label) }
+
+  // They're all of the subproblem's alternatives, and no others.
+  claim every label: Label {
+    if @table.find_step(problem, label) is not none {
+      any choice in result { choice.label == label }
+    }
+  }
+
+  claim every choice in result {
+    @table.find_step(problem, choice.label) is some(step)
+      and choice.own_cost == @table.shape.own_cost(step.alternative)
+  }
 
   var choices = List<Choice<Label>>()
   number = @table.problems.position(problem) else return choices
