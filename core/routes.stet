@@ -31,6 +31,7 @@ pub fn find_all(shape: Hypergraph, best_of: [Cheapest?], bottom_up: [u32]) -> Li
       are_real(shape, best_of, routes) and come_from(routes, bottom_up, at)
     }
 
+    // No step of a subproblem that's done would give a shorter route.
     invariant every step: Step {
       if is_ready and hypergraph.place(bottom_up, step.problem) >= at {
         is_no_shortcut(shape, best_of, routes, step)

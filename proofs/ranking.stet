@@ -105,10 +105,6 @@ proof fn first_versions_are_cheapest<Problem: Key + Copy + Owned + Shown, Label:
   } by {
     cheapest.no_plan_is_cheaper(table.shape, solutions.best_of, hypergraph.goal, plan)
     ranks.first_versions_skip_nothing(found, table.shape, solutions.best_of, traces, plan)
-    prove every at in 0..traces.size {
-      table.spells(trees[at], hypergraph.goal, traces[at].plan())
-        and not identical(traces[at].plan(), plan)
-    }
   }
 }
 

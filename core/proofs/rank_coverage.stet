@@ -52,17 +52,6 @@ proof fn start_is_covered(
     or queue.has_room_for(slack(shape, best_of, problem, alternative))
 
   prove queue.has_start(alternative)
-  prove every at, candidate in queue.proposed() {
-    if candidate.advance is none and candidate.alternative == alternative {
-      if at < queue.found.size {
-        queue.found[at].is_made_of(alternative, versions)
-      } else {
-        queue.has_room_for(slack(shape, best_of, problem, alternative))
-      }
-    }
-  } by {
-    prove ranks.has_price(shape, best_of, problem, queue.found, candidate)
-  }
 }
 
 // The same goes for the successor of a solution, unless its turn to be proposed hasn't come.
@@ -90,8 +79,6 @@ proof fn successor_is_covered(
     ranks.floor_of(needs[need], versions[need]) - ranks.floor_of(needs[need], versions[need] - 1)
   claim queue.has(alternative, versions) or queue.has_room_for(before.extra_cost + rise)
 
-  prove rise >= 0
-  prove ranks.excuses(shape, queue)
   prove not queue.passed_over(version, need)
   prove every at, candidate in queue.proposed() {
     if candidate.advance is some(advance) and advance.version == version and advance.need == need {
@@ -103,7 +90,6 @@ proof fn successor_is_covered(
     }
   } by {
     prove ranks.has_price(shape, best_of, problem, queue.found, candidate)
-    prove was_proposed(queue.found, queue.next_need, candidate)
   }
 }
 
@@ -127,7 +113,6 @@ proof fn needs_are_found(
   }
 
   origin = queue.origins[version]
-  prove ranks.has_price(shape, best_of, problem, queue.found, origin)
   if origin.advance is some(advance) {
     needs_are_found(ranks, shape, best_of, problem, advance.version)
   }
@@ -164,7 +149,6 @@ proof fn versions_are_covered(
   if moved == 0 {
     start_is_covered(ranks, shape, best_of, problem, alternative, versions)
     prove every floor in floors { floor == 0 }
-    prove floors.sum() == 0
     return
   }
 
@@ -179,6 +163,8 @@ proof fn versions_are_covered(
   versions_are_covered(ranks, shape, best_of, problem, alternative, earlier, moved)
   prove floors == lower.with_item_at(need, floors[need])
   prove floors[need] >= lower[need]
+
+  // So these versions cost at least their predecessor, and that one need's rise.
   prove floors.sum() == lower.sum() + floors[need] - lower[need]
   prove every version, solution in queue.found {
     if solution.is_made_of(alternative, earlier) {
@@ -344,7 +330,6 @@ pub proof fn first_versions_skip_nothing(
       traces[version].root,
       plan,
     )
-    prove identical(traces[version].plan(), plan)
   } else {
     prove every at, trace in traces { shape.plan_cost(trace.plan()) <= shape.plan_cost(plan) } by {
       extra_cost_is_true(ranks, shape, best_of, trace.subtrees, trace.root)
