@@ -4,6 +4,8 @@
 - **What is a cost, and which is best?** SPEC.md doesn't say. A cost is an Int, which may be negative, and the lowest total is best. Floats are left out, since a tree's cost has to equal its sum exactly.
 - **May two alternatives of one subproblem share a label?** They're refused. Otherwise two ranked trees of labels could look the same, and a label wouldn't name one choice.
 - **Does "count of solutions" mean all of them, or only the best?** `count` counts all of them, and `count_best` those that tie for best.
+- **Should a cost that overflows be refused even where the best solution doesn't need it?** It is. So an alternative that costs `Int.max_value()` to mean "never" can make `solve` fail, though the goal has a cheap solution. The other way is to fail only for an answer that needs that cost, which takes wider costs in the table.
+- **Does an exact count have to fit in memory whenever the table does?** It may not, if the goal needs every subproblem of a long chain (README.md, Size and speed). Adding up such a goal's alternatives early would mend that shape, though not every shape, and would change the order in which `evaluate` adds.
 
 ## Rules that must always hold
 1. No subproblem is expanded twice, and only those that the goal can reach are expanded at all.

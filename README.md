@@ -59,6 +59,10 @@ A `Tree` has `problem()`, `label()`, `own_cost()`, `cost()` and `children()`, an
 ## Size and speed
 Nothing recurses, so depth is no problem. `solve` takes time and memory in proportion to the table, and each tree roughly in proportion to its distinct subtrees. The `graph` package, which orders the table, numbers subproblems and needs in 32 bits. An exact count can be astronomically long where a recurrence branches at every level, so count those by a modulus.
 
+Two uses cost more than the table's size suggests:
+- `count`, `count_best` and `evaluate` keep a subproblem's value until everything that needs it is done. A goal that may start anywhere needs every subproblem, so it keeps them all. On a chain of 200,000 with two ways at each link, that takes `count` from under 0.1 GB to 2.4 GB, and twice the length takes four times as much. Count those by a modulus too.
+- `extra_cost` and `best_through` look through the subproblem's labels one by one. To ask about all of them, use `choices`.
+
 test/large.stet gave these times on one core. A hand-written loop that finds only the best cost is about 100 times faster than `solve`.
 
 | Recurrence | Subproblems | Alternatives | `solve` | `count` | `top` |
@@ -69,17 +73,19 @@ test/large.stet gave these times on one core. A hand-written loop that finds onl
 
 ## What's proved
 `solve` copies your recurrence into a table, and a *solution* here is a solution of that table.
-- The search never expands a subproblem twice.
+- The search starts at your goal, and never asks for a subproblem to be expanded twice.
 - A table with a loop is never accepted, and nor is one in which a subproblem has two alternatives with the same label.
 - In every tree and subtree, the cost is its alternative's own cost plus the costs of its children.
 - Each tree from `best`, `ranked`, `top` and `best_through` is a solution. All the way down, it has the table's subproblems, labels and costs, and a child for each need.
 - No solution is cheaper than `best_cost`, and `best` costs exactly that. Both are none just when there's no solution.
 - No two trees of one ranking, or of one call of `top`, have the same tree of labels, and none is cheaper than one before it.
-- `best_through` makes its choice, and no solution that makes it is cheaper. It costs exactly `extra_cost` more than the best, and is none just when no solution makes the choice. Each extra cost in `choices` is the same as `extra_cost`.
+- The ranking skips nothing. No solution that it has yet to give is cheaper than one that it has given, and it only ends when it has given them all. `top(k)` gives the k cheapest, or all of them if there are fewer.
+- `best_through` makes its choice, and no solution that makes it is cheaper. It costs exactly `extra_cost` more than the best, and is none just when no solution makes the choice.
+- `choices` has all of a subproblem's alternatives and no others, each with its own cost and its `extra_cost`.
 
 ### Where the proofs stop
 - They're about the calls that return. They don't show that a call ends, that it doesn't panic, or that it fails only when it should.
-- They don't show that the table holds what you gave, or that the ranking skips nothing. So it's only tested that `top(k)` gives the k cheapest.
+- They can't see the calls of your function. So it's only tested that each expansion calls it just once, and that the table holds what it gave.
 - Where `best_through` fails with `CostOverflow`, `extra_cost` is only proved not to be too high.
 - They assume the claims of std and of the `graph` package, which orders the table.
 - Those of generic code are checked for a few subproblem and label types, such as Int and the demo's.
@@ -88,7 +94,8 @@ test/large.stet gave these times on one core. A hand-written loop that finds onl
 Before a loop is shown, each of its links is looked up in the table, and `solve` would panic rather than show a false one. That check is proved, and so is that the `Loop` names the subproblems that were checked. The search that finds the loop isn't.
 
 ## What's only tested
-- These are compared with a list of every solution, on small random recurrences: that `solve` accepts them, that the table holds just the alternatives and costs that you gave, that the ranking is complete and starts with `best`, that `top` gives its start, the counts, `choices`, `walk`, when two trees are equal, and what `evaluate` returns and weighs.
+- These are compared with a list of every solution, on small random recurrences: that `solve` accepts them, that the table holds just the alternatives and costs that you gave, that the ranking starts with `best`, that `top` gives its start, that `best_through` is `best` where that makes the choice, the counts, the order of `choices`, `walk`, when two trees are equal, and what `evaluate` returns and weighs.
 - So are recurrences with costs at the ends of an Int's range. Each best cost, count, rank and extra cost is exact, and `CostOverflow` only comes from a cost that really doesn't fit.
-- On random recurrences, just the reachable subproblems are expanded, and `solve` fails with `Loop` exactly when there is one.
-- Examples cover ties, the failure for a repeated label, a tree's text and `labels`, that `evaluate` frees its values as it goes, trees with 2^100 leaves and recurrences a million deep.
+- Wider recurrences, with too many solutions to list, are compared with a tally of their solutions by cost.
+- On random recurrences, just the reachable subproblems are expanded, once each, and `solve` fails with `Loop` exactly when there is one.
+- Examples cover ties, the failure for a repeated label, a tree's text and `labels`, that `evaluate` frees its values as it goes, trees with 2^100 leaves and recurrences a million deep. The example above is run in a program that imports the package.
