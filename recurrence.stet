@@ -2,14 +2,16 @@
 
 pub module
 
-part assembly, discovery, proofs/assembly, proofs/ranking
+part assembly, discovery, narrowed, narrowing, proofs/assembly, proofs/ranking
 
 import big { Nat }
+import ./core/binary { BinaryTable }
 import ./core/cheapest { Cheapest }
 import ./core/derivation { Derivation, Pick, Subtree, Trace }
 import ./core/evaluation
 import ./core/hypergraph { Hypergraph, Plan }
 import ./core/ranks { Ranks }
+import ./core/refinement { Refinement }
 import ./core/routes { Route, Step }
 import ./core/tree { Forest, Node }
 
@@ -21,7 +23,7 @@ pub type Walk<Problem: Owned, Label: Owned> = tree.Walk<Problem, Label>
 
 // Every solution of a recurrence, held as the table of its subproblems.
 pub type Solutions<Problem: Key + Copy + Owned + Shown, Label: Key + Copy + Owned + Shown> {
-  table: Table<Problem, Label>,
+  table: Frozen<Table<Problem, Label>>,
   bottom_up: List<u32>,
   best_of: List<Cheapest?>,
   route_to: List<Route?>,
@@ -72,12 +74,12 @@ pub fn solve<Problem: Key + Copy + Owned + Shown, Label: Key + Copy + Owned + Sh
 
   table = discover(goal, expand)
   bottom_up = table.bottom_up_order()
-  best_of = cheapest.find_all(table.shape, bottom_up) catch e {
+  best_of = cheapest.find_all(table.shape, bottom_up, _ => true) catch e {
     fail CostOverflow { problem: table.name_of(e.problem) }
   }
 
   route_to = routes.find_all(table.shape, best_of, bottom_up)
-  Solutions { table, bottom_up, best_of, route_to }
+  Solutions { table: Frozen.of(table), bottom_up, best_of, route_to }
 }
 
 fn Table.bottom_up_order(self) -> List<u32> fails Loop {
@@ -111,7 +113,7 @@ pub fn Solutions.best_cost(self) -> Int? {
     cheapest.no_plan_is_cheaper(@table.shape, @best_of, hypergraph.goal, plan)
   }
 
-  @best_of[hypergraph.goal]?.cost
+  Int((try @best_of[hypergraph.goal]).cost)
 }
 
 // The cheapest solution, or none if there's no solution. Where a subproblem's alternatives tie, it
@@ -313,20 +315,13 @@ fn Solutions.extra_cost_of(self, step: Step) -> i128? {
 
 // How many solutions there are, exactly. The number's size can double with each level of a
 // recurrence that branches, so for a huge one, use `evaluate` to count by a modulus.
-pub fn Solutions.count(self) -> Nat { @count_where(step => @extra_cost_of(step) is not none) }
+pub fn Solutions.count(self) -> Nat {
+  evaluation.count(@table.shape, @bottom_up, step => @extra_cost_of(step) is not none)
+}
 
 // How many solutions tie for the best cost.
-pub fn Solutions.count_best(self) -> Nat { @count_where(step => @extra_cost_of(step) == 0) }
-
-fn Solutions.count_where(self, is_included: fn(Step) -> Bool) -> Nat {
-  evaluation.evaluate<Nat>(
-    @table.shape,
-    @bottom_up,
-    is_included,
-    _ => Nat.from_u64(1),
-    (a, b) => a.mul(b),
-    (a, b) => a.add(b),
-  ) else Nat.zero()
+pub fn Solutions.count_best(self) -> Nat {
+  evaluation.count(@table.shape, @bottom_up, step => @extra_cost_of(step) == 0)
 }
 
 // Answers a question of your own. A solution's value is the product of its alternatives' weights,

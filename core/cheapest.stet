@@ -5,14 +5,18 @@ part proofs/cheapest
 import ./hypergraph { Hypergraph, Plan }
 
 // The cost of a subproblem's cheapest solution, and the alternative that it starts with.
-pub data Cheapest { cost: Int, alternative: Size }
+pub data Cheapest { cost: i128, alternative: Size }
 
 // The cost of this subproblem's cheapest solution doesn't fit in an Int.
 pub data OutOfRange { problem: Size }
 
 // Returns an entry for each subproblem, which is none if it has no solution. A tie goes to the
 // alternative that was added first.
-pub fn find_all(shape: Hypergraph, bottom_up: [u32]) -> List<Cheapest?> fails OutOfRange {
+//
+// A subproblem that isn't the user's only adds up some of an alternative's needs. Its cost needn't
+// fit in an Int, since the rest may bring the total back.
+pub fn find_all(shape: Hypergraph, bottom_up: [u32], is_users: fn(Size) -> Bool) -> List<Cheapest?>
+    fails OutOfRange {
   claim if succeeds and shape.is_bottom_up(bottom_up) { is_optimal(shape, result) }
 
   var cheapest = List<Cheapest?>.filled(shape.problem_count(), none)
@@ -23,14 +27,19 @@ pub fn find_all(shape: Hypergraph, bottom_up: [u32]) -> List<Cheapest?> fails Ou
       }
     }
 
-    cheapest[problem] = choose(shape, cheapest, problem)
+    entry = choose(shape, cheapest, problem)
+    if entry is some(best) and Int.of(best.cost) is none and is_users(problem) {
+      fail OutOfRange { problem }
+    }
+
+    cheapest[problem] = entry
   }
 
   cheapest
 }
 
-fn choose(shape: Hypergraph, cheapest: [Cheapest?], problem: Size) -> Cheapest? fails OutOfRange {
-  claim if succeeds { is_best_entry(shape, cheapest, problem, result) }
+fn choose(shape: Hypergraph, cheapest: [Cheapest?], problem: Size) -> Cheapest? {
+  claim is_best_entry(shape, cheapest, problem, result)
 
   var lowest: i128 = 0, chosen: Size? = none
   for alternative in shape.first_alternative(problem)..shape.alternatives_end(problem) {
@@ -53,9 +62,7 @@ fn choose(shape: Hypergraph, cheapest: [Cheapest?], problem: Size) -> Cheapest? 
     }
   }
 
-  alternative = try chosen
-  cost = Int.of(lowest) else fail OutOfRange { problem }
-  Cheapest { cost, alternative }
+  Cheapest { cost: lowest, alternative: try chosen }
 }
 
 // The cost of the cheapest solution that starts with this alternative, or none if it needs a

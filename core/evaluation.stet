@@ -1,5 +1,6 @@
 // Adds up a value over all solutions, in one pass over the table.
 
+import big { Nat }
 import ./hypergraph { Hypergraph }
 import ./routes { Step }
 
@@ -40,6 +41,18 @@ pub fn evaluate<Value: Owned, E>(
   }
 
   values[hypergraph.goal].take()
+}
+
+// How many solutions take only included steps.
+pub fn count(shape: Hypergraph, bottom_up: [u32], is_included: fn(Step) -> Bool) -> Nat {
+  evaluate<Nat>(
+    shape,
+    bottom_up,
+    is_included,
+    _ => Nat.from_u64(1),
+    (a, b) => a.mul(b),
+    (a, b) => a.add(b),
+  ) else Nat.zero()
 }
 
 // How many times each subproblem is needed by an included step.

@@ -43,6 +43,11 @@ pub fn Hypergraph.first_alternative(self, problem: Size) -> Size { @alternative_
 // One past the subproblem's last alternative.
 pub fn Hypergraph.alternatives_end(self, problem: Size) -> Size { @alternative_starts[problem + 1] }
 
+// The subproblem that has this alternative.
+pub fn Hypergraph.owner_of(self, alternative: Size) -> Size {
+  @alternative_starts.partition_point(start => start <= alternative) - 1
+}
+
 pub fn Hypergraph.needs_of(self, alternative: Size) -> [Size] {
   claim result == @need_list(alternative)
 

@@ -112,7 +112,7 @@ pub fn through(shape: Hypergraph, best_of: [Cheapest?], routes: [Route?], step: 
 }
 
 // A tie goes to the best tree, so that insisting on one of its own choices changes nothing.
-fn is_better(route: Route, known: Route?) -> Bool {
+pub fn is_better(route: Route, known: Route?) -> Bool {
   rival = known else return true
   route.extra_cost < rival.extra_cost or (route.is_in_best and not rival.is_in_best)
 }
