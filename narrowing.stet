@@ -2,12 +2,28 @@
 
 part of recurrence
 
+// A solution has to make marked choices from `least` to `most` times, counting every occurrence.
+//
 // A closure can't be stored, and a stored function can't pass on a failure of any type. So `test`
 // is any value of yours that says which choices are marked, and `narrow` is told how to run it.
-pub data Condition<Test: Owned> { test: Test }
+pub data Condition<Test: Owned> { test: Test, least: Int = 0, most: Int? = none }
 
 // No marked choice may be made.
-pub fn forbid<Test: Owned>(take test: Test) -> Condition<Test> { Condition { test } }
+pub fn forbid<Test: Owned>(take test: Test) -> Condition<Test> { Condition { test, most: 0 } }
+
+// A marked choice has to be made at least once.
+pub fn insist<Test: Owned>(take test: Test) -> Condition<Test> { Condition { test, least: 1 } }
+
+// The condition at this position of the list, from 0, has a negative bound or a least above its
+// most.
+pub data InvalidBounds { condition: Int, least: Int, most: Int? }
+
+InvalidBounds is Shown {
+  fn text(self) -> Text {
+    upper = if @most is some(most) { " and at most {most}" } else { "" }
+    "condition {@condition} has invalid bounds: at least {@least}{upper}"
+  }
+}
 
 // The solutions of a recurrence that meet some conditions.
 pub type Narrowed<Problem: Key + Copy + Owned + Shown, Label: Key + Copy + Owned + Shown> {
@@ -26,14 +42,57 @@ pub fn Solutions.narrow<Problem: Key + Copy + Owned + Shown, Label: Key + Copy +
   self,
   conditions: [Condition<Test>],
   marks: fn(Test, Problem, Label) -> Bool fails E,
-) -> Narrowed<Problem, Label> fails CostOverflow | E {
-  var is_forbidden = List.filled(@table.labels.size, false)
+) -> Narrowed<Problem, Label> fails InvalidBounds | CostOverflow | E {
+  rules = @table.rules_for(conditions, marks)
+  allowed = BinaryTable.of(@table.shape, @bottom_up, @best_of, users => users, rules.is_forbidden)
+  Narrowed<Problem, Label>.of(@table, Refinement.of(rules.limit(allowed), @table.shape.costs))
+}
+
+// Conditions, with their tests' answers for each of the user's alternatives. What's forbidden
+// needn't be counted, so it all goes in one list.
+type Rules { is_forbidden: List<Bool>, limits: List<Limit> }
+
+fn Table.rules_for<Problem: Key + Copy + Owned + Shown, Label: Key + Copy + Owned + Shown, Test: Owned, E>(
+  self,
+  conditions: [Condition<Test>],
+  marks: fn(Test, Problem, Label) -> Bool fails E,
+) -> Rules fails InvalidBounds | E {
+  check_bounds(conditions)
+  var is_forbidden = List.filled(@labels.size, false), limits = List<Limit>()
   for condition in conditions {
-    @table.mark(edit is_forbidden, (problem, label) => marks(condition.test, problem, label))
+    if condition.most == 0 {
+      @mark(edit is_forbidden, (problem, label) => marks(condition.test, problem, label))
+      continue
+    }
+
+    var is_marked = List.filled(@labels.size, false)
+    @mark(edit is_marked, (problem, label) => marks(condition.test, problem, label))
+    if condition.least > 0 {
+      limits.push(Limit { is_marked, threshold: u64(condition.least), must_reach: true })
+    }
+
+    if condition.most is some(most) {
+      limits.push(Limit { is_marked, threshold: u64(most) + 1, must_reach: false })
+    }
   }
 
-  left = BinaryTable.of(@table.shape, @bottom_up, @best_of, users => users, is_forbidden)
-  Narrowed<Problem, Label>.of(@table, Refinement.of(left, @table.shape.costs))
+  // The small bounds go first, since they may put a large one out of reach, which makes it cheap.
+  limits.sort_by(limit => limit.threshold)
+  Rules { is_forbidden, limits }
+}
+
+fn check_bounds<Test: Owned>(conditions: [Condition<Test>]) fails InvalidBounds {
+  for at, condition in conditions {
+    if condition.least < 0 or (condition.most is some(most) and most < condition.least) {
+      fail InvalidBounds { condition: at, least: condition.least, most: condition.most }
+    }
+  }
+}
+
+// Keeps the solutions that meet every limit.
+fn Rules.limit(self, take allowed: BinaryTable) -> BinaryTable {
+  for limit in @limits { allowed = limit.apply(allowed) }
+  allowed
 }
 
 // Marks the alternatives that pass a test, and leaves the others as they were.

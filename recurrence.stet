@@ -10,6 +10,7 @@ import ./core/cheapest { Cheapest }
 import ./core/derivation { Derivation, Pick, Subtree, Trace }
 import ./core/evaluation
 import ./core/hypergraph { Hypergraph, Plan }
+import ./core/limits { Limit }
 import ./core/ranks { Ranks }
 import ./core/refinement { Refinement }
 import ./core/routes { Route, Step }

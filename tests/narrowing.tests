@@ -20,12 +20,16 @@ fn random_rules(edit rng: random.Rng, sample: Model) -> List<Rule> {
       }
     }
 
-    recurrence.forbid(marked)
+    least = [0, 0, 0, 1, 1, 2, 3][rng.below(7)]
+    Rule { test: marked, least, most: if rng.below(3) == 0 { none } else { least + rng.below(4) } }
   })
 }
 
 fn meets(solution: Solution, rules: [Rule]) -> Bool {
-  rules.all(rule => not solution.choices.any(choice => rule.test.has(choice)))
+  rules.all(rule => {
+    times = solution.choices.count(choice => rule.test.has(choice))
+    rule.least <= times <= (rule.most else times)
+  })
 }
 
 fn expect_answers(sample: Model, narrowed: Narrowed<Int, Int>, left: List<Solution>) {
