@@ -53,11 +53,13 @@ fn Solutions.assemble(self, version: Size, source: Source) -> Assembled<Problem,
 fn Solutions.derive(self, source: Source, pick: Pick) -> Derivation {
   claim @is_derived(source, pick, result)
 
-  if pick.version == 0 {
-    return derivation.cheapest_of(@table.shape, @best_of, pick.problem)
-  }
+  source.derive(@table.shape, @best_of, pick)
+}
 
-  match source {
+fn Source.derive(self, shape: Hypergraph, best_of: [Cheapest?], pick: Pick) -> Derivation {
+  if pick.version == 0 { return derivation.cheapest_of(shape, best_of, pick.problem) }
+
+  match self {
     :cheapest => panic("the cheapest solution only has version 0")
     :ranked(ranks) => ranks.derive(pick)
     :detour(chain) => chain[pick.problem]

@@ -116,7 +116,7 @@ fn Narrowed.of(
   best_of = cheapest.find_all(
     refined.shape,
     refined.bottom_up,
-    node => refined.first_origin(node) is not none,
+    node => not refined.is_helper(node),
   ) catch e {
     origin = refined.first_origin(e.problem) else panic("a helper's cost isn't refused")
     fail CostOverflow { problem: table.name_of(table.shape.owner_of(origin)) }

@@ -43,11 +43,13 @@ pub fn Refinement.of(binary: BinaryTable, costs: [Int]) -> Refinement {
   Refinement { shape, bottom_up: List.filled_by(goal, at => u32(goal - 1 - at)), origins }
 }
 
-// One of the user's alternatives that this node has, or none for a helper. Some solution has to use
-// the node.
+// One of the user's alternatives that this node has, or none for a helper. The node has to have a
+// solution.
 pub fn Refinement.first_origin(self, node: Size) -> Size? {
   @origins[@shape.first_alternative(node)]
 }
+
+pub fn Refinement.is_helper(self, node: Size) -> Bool { @first_origin(node) is none }
 
 // For each of the user's alternatives, the step with the best route of those that stand for it.
 pub fn Refinement.best_steps(

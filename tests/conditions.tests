@@ -1,7 +1,7 @@
 // Examples of narrowing.
 
 import recurrence {
-  Alternatives, Condition, CostOverflow, InvalidBounds, Solutions, forbid, insist,
+  Alternatives, Condition, CostOverflow, InvalidBounds, Narrowed, Solutions, forbid, insist,
 }
 
 fn pay(amount: Int, edit ways: Alternatives<Int, Text>) {
@@ -15,6 +15,14 @@ fn coins() -> Solutions<Int, Text> { recurrence.solve(6, pay) }
 
 fn is_labeled(wanted: Text, _problem: Int, label: Text) -> Bool { label == wanted }
 
+fn costs(narrowed: Narrowed<Int, Text>, limit: Size = 100) -> List<Int> {
+  narrowed.top(limit).map(tree => tree.cost())
+}
+
+fn texts(narrowed: Narrowed<Int, Text>) -> List<Text> {
+  narrowed.top(100).map(tree => "{tree}").sorted()
+}
+
 test "forbidding a coin leaves the original as it was, and expands nothing again" {
   var expanded = List<Int>()
   original = recurrence.solve<Int, Text>(6, (amount, edit ways) => {
@@ -24,6 +32,7 @@ test "forbidding a coin leaves the original as it was, and expands nothing again
 
   narrowed = original.narrow([forbid("pay 3")], is_labeled)
   expect "{narrowed.count()}" == "4" and "{narrowed.count_best()}" == "3"
+  expect costs(narrowed) == [3, 3, 3, 6]
   expect narrowed.choices(6).map(choice => (choice.label, choice.extra_cost))
     == [("pay 1", 0), ("pay 3", none), ("pay 4", 0)]
   expect "{original.count()}" == "9" and original.best_cost() == 2
@@ -33,8 +42,26 @@ test "forbidding a coin leaves the original as it was, and expands nothing again
 
 test "a most keeps the solutions with few enough marked choices" {
   narrowed = coins().narrow([Condition { test: "pay 1", most: 2 }], is_labeled)
-  expect "{narrowed.count()}" == "4" and narrowed.best_cost() == 2
+  expect "{narrowed.count()}" == "4" and costs(narrowed) == [2, 3, 3, 3]
+  expect narrowed.best() == coins().best() and "{try narrowed.best()}" == "pay 3(pay 3(done))"
+  expect narrowed.best_through(3, "pay 1") is none and narrowed.best_through(7, "pay 1") is none
   expect narrowed.extra_cost(6, "pay 4") == 1 and narrowed.extra_cost(3, "pay 1") is none
+}
+
+type Marking = any_coin | at_six(Text)
+
+test "conditions may have tests of different kinds, and a choice counts for each" {
+  conditions: List<Condition<Marking>> = [
+    Condition { test: :any_coin, least: 3, most: 3 },
+    forbid(Marking.at_six("pay 4")),
+  ]
+
+  narrowed = coins().narrow(conditions, (marking, amount, label) => match marking {
+    :any_coin => label != "done"
+    :at_six(wanted) => amount == 6 and label == wanted
+  })
+
+  expect texts(narrowed) == ["pay 1(pay 1(pay 4(done)))", "pay 1(pay 4(pay 1(done)))"]
 }
 
 test "a bound that's out of reach keeps everything or nothing" {
@@ -64,10 +91,16 @@ fn repeated(times: Size) -> Solutions<Int, Text> {
   })
 }
 
+test "any occurrence of a subproblem may make the choice that's insisted on" {
+  narrowed = repeated(2).narrow([insist("b")], is_labeled)
+  expect texts(narrowed) == ["pair(a, b)", "pair(b, a)", "pair(b, b)"]
+  expect costs(narrowed) == [6, 6, 10] and narrowed.extra_cost(1, "a") == 0
+}
+
 test "a count is shared among 40 needs" {
   narrowed = repeated(40).narrow([Condition { test: "b", least: 20, most: 20 }], is_labeled)
   expect "{narrowed.count()}" == "137846528820" and "{narrowed.count_best()}" == "137846528820"
-  expect narrowed.best_cost() == 120
+  expect narrowed.best_cost() == 120 and (try narrowed.best()).children().size == 40
 }
 
 // Every solution has 2^top leaves.
@@ -82,6 +115,7 @@ fn levels(top: Int) -> Solutions<Int, Text> {
 test "marked choices are counted in a tree with 2^100 leaves" {
   narrowed = levels(100).narrow([insist("split"), Condition { test: "b", most: 1 }], is_labeled)
   expect "{narrowed.count()}" == "1267650600228229401496703205377"
+  expect costs(narrowed, 3) == [0, 1, 1]
 }
 
 test "a large bound is quick if a smaller one puts it out of reach" {
@@ -110,6 +144,25 @@ test "a count at or just past the end of an Int's range is exact" {
   at_least = [Condition { test: "split", least: Int.max_value() }]
   expect levels(62).narrow(at_least, is_labeled).best_cost() is none
   expect levels(63).narrow(at_least, is_labeled).best_cost() == 0
+}
+
+test "a recurrence that's 100,000 deep is narrowed, and its trees are built" {
+  depth = 100_000
+  solutions = recurrence.solve<Int, Text>(depth, (n, edit ways) => {
+    if n == 0 { return ways.add("stop", 0) }
+    ways.add("walk", 1, [n - 1])
+    ways.add("ride", 2, [n - 1])
+  })
+
+  narrowed = solutions.narrow([insist("ride")], is_labeled)
+  expect costs(narrowed, 2) == [depth + 1, depth + 1]
+  expect narrowed.best_through(1, "ride")?.cost() == depth + 1
+}
+
+test "an alternative with 50,000 needs is narrowed, and its trees are built" {
+  narrowed = repeated(50_000).narrow([Condition { test: "b", least: 1, most: 1 }], is_labeled)
+  expect "{narrowed.count()}" == "50000" and costs(narrowed, 2) == [50_004, 50_004]
+  expect (try narrowed.best_through(1, "b")).children().size == 50_000
 }
 
 data Unsure { problem: Int }

@@ -1,7 +1,7 @@
 // Random recurrences and conditions, compared with a filtered list of every solution.
 
 import random
-import recurrence { Condition, CostOverflow, Narrowed }
+import recurrence { Condition, CostOverflow, Narrowed, Tree }
 import ./model { Model, Solution }
 
 // A test is the list of the choices that it marks.
@@ -46,8 +46,62 @@ fn expect_answers(sample: Model, narrowed: Narrowed<Int, Int>, left: List<Soluti
       making = left.filter(one => one.choices.has((problem, choice.label)))
       extra = making.map(one => one.cost - (lowest else 0)).min()
       expect choice.extra_cost == extra and narrowed.extra_cost(problem, choice.label) == extra
+      expect_best_through(sample, narrowed, (problem, choice.label), making)
     }
   }
+
+  expect narrowed.best().map(tree => sample.checked(tree).cost) == lowest
+  expect narrowed.best() == narrowed.top(1).first()
+  expect_ranking(sample, narrowed, left)
+}
+
+fn expect_best_through(
+  sample: Model,
+  narrowed: Narrowed<Int, Int>,
+  choice: (Int, Int),
+  making: List<Solution>,
+) {
+  lowest = making.map(one => one.cost).min()
+  cheapest = making.filter(one => lowest == one.cost)
+  found = narrowed.best_through(choice.0, choice.1) catch CostOverflow(e) {
+    expect cheapest.any(one => sample.overflows(one).has(e.problem))
+    return
+  }
+
+  through = found else {
+    expect making.is_empty()
+    return
+  }
+
+  best = narrowed.best() else panic("there's no best")
+  expect cheapest.has(sample.checked(through))
+  expect (through == best) == sample.checked(best).choices.has(choice)
+}
+
+fn expect_ranking(sample: Model, narrowed: Narrowed<Int, Int>, left: List<Solution>) {
+  var to_come = left.sorted_by(one => one.cost), ranking = narrowed.ranked()
+  while to_come.first() is some(cheapest) {
+    next = ranking.next() catch CostOverflow(e) {
+      expect to_come.any(one => one.cost == cheapest.cost and sample.overflows(one).has(e.problem))
+      expect ranking.next() fails CostOverflow { .. }
+      return
+    }
+
+    found = sample.checked(next else panic("the ranking ended early"))
+    expect found.cost == cheapest.cost
+    to_come.remove(to_come.find(found) else panic("that solution isn't left, or is repeated"))
+  }
+
+  expect ranking.next() is none and narrowed.top(left.size + 1).size == left.size
+}
+
+fn expect_best_kept(
+  sample: Model,
+  before: Tree<Int, Int>?,
+  narrowed: Narrowed<Int, Int>,
+  left: List<Solution>,
+) {
+  if before is some(best) and left.has(sample.checked(best)) { expect narrowed.best() == best }
 }
 
 // Narrowing may only be refused for a subtree that doesn't fit, in a solution that's left.
@@ -64,6 +118,7 @@ fn expect_narrowing(sample: Model, seed: u32) {
     }
 
     expect_answers(sample, narrowed, left)
+    expect_best_kept(sample, solutions.best(), narrowed, left)
   }
 }
 
