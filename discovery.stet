@@ -60,6 +60,10 @@ fn Table.find_step(self, problem: Problem, label: Label) -> Step? {
   Step { problem: number, alternative: first + offset }
 }
 
+fn Table.problem_of(self, alternative: Size) -> read Problem {
+  @problems.key_at(@shape.owner_of(alternative))
+}
+
 // Whether this step is the alternative that has this label, among those of this subproblem.
 spec fn Table.names(self, step: Step, problem: Problem, label: Label) -> Bool {
   @shape.offers(step.problem, step.alternative)

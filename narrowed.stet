@@ -90,6 +90,45 @@ pub fn Narrowed.count_best(self) -> Nat {
   evaluation.count(@refined.shape, @refined.bottom_up, step => @extra_cost_of(step) == 0)
 }
 
+// The sum of products that `Solutions.evaluate` describes, over the solutions that are left.
+// `weigh` is only given alternatives that one of those chooses, but may be given them many times.
+//
+// A helper has no weight to start its product with, so it starts with a copy of its first need's
+// value.
+pub fn Narrowed.evaluate<Problem: Key + Copy + Owned + Shown, Label: Key + Copy + Owned + Shown, Value: Owned + Copy, E>(
+  self,
+  weigh: fn(Problem, Label, Int) -> Value fails E,
+  times: fn(take Value, Value) -> Value fails E,
+  plus: fn(take Value, Value) -> Value fails E,
+) -> Value? fails E {
+  sum = try evaluation.evaluate<Product<Value>>(
+    @refined.shape,
+    @refined.bottom_up,
+    step => @extra_cost_of(step) is not none,
+    step => {
+      origin = @refined.origins[step.alternative] else return :empty
+      :of(weigh(@table.problem_of(origin), @table.labels[origin], @table.shape.costs[origin]))
+    },
+    (a, b) => if a is :empty { b } else { :of(times(a.into_value(), b.value())) },
+    (a, b) => :of(plus(a.into_value(), b.value())),
+  )
+
+  sum.into_value()
+}
+
+// The user gives no value for a product of nothing, which is a helper's weight.
+type Product<Value: Owned> = empty | of(Value)
+
+fn Product.value(self) -> read Value {
+  :of(value) = self else panic("a helper has needs")
+  value
+}
+
+fn Product.into_value(take self) -> Value {
+  :of(value) = take self else panic("a helper has needs")
+  value
+}
+
 // All of the original's subproblems, even those that no remaining solution has.
 pub fn Narrowed.problems(self) -> List<Problem> { @table.problems.keys() }
 
@@ -111,7 +150,7 @@ fn Narrowed.assemble(self, version: Size, source: Source) -> Tree<Problem, Label
       stack.push(top)
       if child is none { stack.push(@start_subtree(source, part)) }
     } else {
-      problem = @table.problems.key_at(@table.shape.owner_of(top.origin))
+      problem = @table.problem_of(top.origin)
       own_cost = @table.shape.costs[top.origin]
       built[top.pick] = forest.add(problem, @table.labels[top.origin], own_cost, take top.children)
         else fail CostOverflow { problem: "{problem}" }

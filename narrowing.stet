@@ -119,7 +119,7 @@ fn Narrowed.of(
     node => not refined.is_helper(node),
   ) catch e {
     origin = refined.first_origin(e.problem) else panic("a helper's cost isn't refused")
-    fail CostOverflow { problem: table.name_of(table.shape.owner_of(origin)) }
+    fail CostOverflow { problem: "{table.problem_of(origin)}" }
   }
 
   route_to = routes.find_all(refined.shape, best_of, refined.bottom_up)

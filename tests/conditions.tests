@@ -95,6 +95,10 @@ test "any occurrence of a subproblem may make the choice that's insisted on" {
   narrowed = repeated(2).narrow([insist("b")], is_labeled)
   expect texts(narrowed) == ["pair(a, b)", "pair(b, a)", "pair(b, b)"]
   expect costs(narrowed) == [6, 6, 10] and narrowed.extra_cost(1, "a") == 0
+
+  weights = Map<Text, Int>.of_pairs([("pair", 1), ("a", 2), ("b", 3)])
+  expect narrowed.evaluate<Int>((_, label, _) => weights[label], (a, b) => a * b, (a, b) => a + b)
+    == 21
 }
 
 test "a count is shared among 40 needs" {
@@ -172,6 +176,14 @@ test "a test's failure is passed on" {
     if problem == doubted { fail Unsure { problem } }
     false
   }) fails Unsure { problem: 2 }
+}
+
+test "a failure in a sum of products is passed on" {
+  expect repeated(3).narrow([insist("b")], is_labeled).evaluate<Int>(
+    (problem, _, _) => problem,
+    (problem, _) => fail Unsure { problem },
+    (a, b) => a + b,
+  ) fails Unsure { problem: 1 }
 }
 
 // Subproblem 1 costs the most that an Int holds, once "cheap" is forbidden, and 2 costs the least.

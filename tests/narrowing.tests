@@ -53,6 +53,26 @@ fn expect_answers(sample: Model, narrowed: Narrowed<Int, Int>, left: List<Soluti
   expect narrowed.best().map(tree => sample.checked(tree).cost) == lowest
   expect narrowed.best() == narrowed.top(1).first()
   expect_ranking(sample, narrowed, left)
+  expect_sum_of_products(narrowed, left)
+}
+
+// Lists of solutions have a product that isn't commutative, so this checks the order too.
+fn expect_sum_of_products(narrowed: Narrowed<Int, Int>, left: List<Solution>) {
+  var weighed = Set<(Int, Int)>()
+  built = narrowed.evaluate<List<Solution>>(
+    (problem, label, cost) => {
+      weighed.add((problem, label))
+      [Solution { choices: [(problem, label)], cost }]
+    },
+    (starts, endings) => starts.flat_map(start => endings.map(ending => {
+      Solution { choices: start.choices + ending.choices, cost: start.cost + ending.cost }
+    })),
+    (some_ways, others) => some_ways + others,
+  )
+
+  expect weighed == Set.of(left.flat_map(one => one.choices))
+  expect built.map(all => all.sorted_by(one => one.choices))
+    == if left.is_empty() { none } else { left.sorted_by(one => one.choices) }
 }
 
 fn expect_best_through(
