@@ -43,8 +43,33 @@ pub fn Solutions.narrow<Problem: Key + Copy + Owned + Shown, Label: Key + Copy +
   conditions: [Condition<Test>],
   marks: fn(Test, Problem, Label) -> Bool fails E,
 ) -> Narrowed<Problem, Label> fails InvalidBounds | CostOverflow | E {
+  // Rebuilding the table could change the order of ties.
+  if conditions.is_empty() {
+    return Narrowed<Problem, Label>.of(@table, Refinement.whole(@table.shape, @bottom_up))
+  }
+
   rules = @table.rules_for(conditions, marks)
   allowed = BinaryTable.of(@table.shape, @bottom_up, @best_of, users => users, rules.is_forbidden)
+  Narrowed<Problem, Label>.of(@table, Refinement.of(rules.limit(allowed), @table.shape.costs))
+}
+
+// Keeps the solutions that meet these conditions too.
+pub fn Narrowed.narrow<Problem: Key + Copy + Owned + Shown, Label: Key + Copy + Owned + Shown, Test: Owned, E>(
+  self,
+  conditions: [Condition<Test>],
+  marks: fn(Test, Problem, Label) -> Bool fails E,
+) -> Narrowed<Problem, Label> fails InvalidBounds | CostOverflow | E {
+  if conditions.is_empty() { return self }
+
+  rules = @table.rules_for(conditions, marks)
+  allowed = BinaryTable.of(
+    @refined.shape,
+    @refined.bottom_up,
+    @best_of,
+    alternative => @refined.origins[alternative],
+    rules.is_forbidden,
+  )
+
   Narrowed<Problem, Label>.of(@table, Refinement.of(rules.limit(allowed), @table.shape.costs))
 }
 

@@ -13,6 +13,12 @@ pub data Refinement {
   origins: List<Size?>,
 }
 
+// The user's own table, with nothing left out.
+pub fn Refinement.whole(take shape: Hypergraph, take bottom_up: List<u32>) -> Refinement {
+  origins = List<Size?>.filled_by(shape.costs.size, alternative => alternative)
+  Refinement { shape, bottom_up, origins }
+}
+
 // `costs` are those of the user's alternatives. The nodes are reversed, so that the goal is first.
 // One that no solution uses gets no alternatives, so that its cost is never refused.
 pub fn Refinement.of(binary: BinaryTable, costs: [Int]) -> Refinement {
@@ -63,11 +69,10 @@ pub fn Refinement.best_steps(
     for alternative in @shape.first_alternative(node)..@shape.alternatives_end(node) {
       origin = @origins[alternative] else continue
       step = Step { problem: node, alternative }
-      if steps[origin] is some(rival) {
-        route = routes.through(@shape, best_of, route_to, step) else continue
-        if not routes.is_better(route, routes.through(@shape, best_of, route_to, rival)) {
-          continue
-        }
+      route = routes.through(@shape, best_of, route_to, step) else continue
+      if steps[origin] is some(rival)
+          and not routes.is_better(route, routes.through(@shape, best_of, route_to, rival)) {
+        continue
       }
 
       steps[origin] = step

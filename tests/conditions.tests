@@ -40,6 +40,15 @@ test "forbidding a coin leaves the original as it was, and expands nothing again
   expect expanded.sorted() == [0, 1, 2, 3, 4, 5, 6]
 }
 
+test "a result is narrowed again, until no solution is left" {
+  once = coins().narrow([insist("pay 1")], is_labeled)
+  twice = once.narrow([insist("pay 3")], is_labeled)
+  thrice = twice.narrow([insist("pay 4")], is_labeled)
+  expect "{once.count()}" == "8" and costs(once) == [3, 3, 3, 4, 4, 4, 4, 6]
+  expect "{twice.count()}" == "4" and costs(twice) == [4, 4, 4, 4]
+  expect "{thrice.count()}" == "0" and thrice.best() is none and costs(thrice).is_empty()
+}
+
 test "a most keeps the solutions with few enough marked choices" {
   narrowed = coins().narrow([Condition { test: "pay 1", most: 2 }], is_labeled)
   expect "{narrowed.count()}" == "4" and costs(narrowed) == [2, 3, 3, 3]

@@ -1,7 +1,7 @@
 // Random recurrences and conditions, compared with a filtered list of every solution.
 
 import random
-import recurrence { Condition, CostOverflow, Narrowed, Tree }
+import recurrence { Condition, CostOverflow, InvalidBounds, Narrowed, Tree }
 import ./model { Model, Solution }
 
 // A test is the list of the choices that it marks.
@@ -115,37 +115,65 @@ fn expect_ranking(sample: Model, narrowed: Narrowed<Int, Int>, left: List<Soluti
   expect ranking.next() is none and narrowed.top(left.size + 1).size == left.size
 }
 
-fn expect_best_kept(
+// Narrowing may only be refused for a subtree that doesn't fit, in a solution that's left.
+fn checked(
   sample: Model,
-  before: Tree<Int, Int>?,
-  narrowed: Narrowed<Int, Int>,
-  left: List<Solution>,
-) {
-  if before is some(best) and left.has(sample.checked(best)) { expect narrowed.best() == best }
+  rules: [Rule],
+  best_before: Tree<Int, Int>?,
+  narrow: fn() -> Narrowed<Int, Int> fails CostOverflow | InvalidBounds,
+) -> Narrowed<Int, Int>? {
+  left = sample.solutions().filter(one => meets(one, rules))
+  narrowed = narrow() catch CostOverflow(e) {
+    expect left.any(one => sample.overflows(one).has(e.problem))
+    return none
+  }
+
+  expect_answers(sample, narrowed, left)
+  if best_before is some(best) and meets(sample.checked(best), rules) {
+    expect narrowed.best() == best
+  }
+
+  narrowed
 }
 
-// Narrowing may only be refused for a subtree that doesn't fit, in a solution that's left.
 fn expect_narrowing(sample: Model, seed: u32) {
-  solutions = sample.solve() catch CostOverflow(_) { return }
-  all = sample.solutions()
+  original = sample.solve() catch CostOverflow(_) { return }
   var rng = random.new(seed)
   for _ in 0..4 {
-    rules = random_rules(edit rng, sample)
-    left = all.filter(one => meets(one, rules))
-    narrowed = solutions.narrow(rules, marks) catch CostOverflow(e) {
-      expect left.any(one => sample.overflows(one).has(e.problem))
-      continue
-    }
-
-    expect_answers(sample, narrowed, left)
-    expect_best_kept(sample, solutions.best(), narrowed, left)
+    first = random_rules(edit rng, sample)
+    second = random_rules(edit rng, sample)
+    _ = checked(
+      sample,
+      first + second,
+      original.best(),
+      () => original.narrow(first + second, marks),
+    )
+    once =
+      checked(sample, first, original.best(), () => original.narrow(first, marks)) else continue
+    _ = checked(sample, first + second, once.best(), () => once.narrow(second, marks))
   }
 }
 
-test "narrowing leaves just the solutions that meet the conditions" (seed: u32) {
+test "narrowing, at once or in turns, leaves the solutions that meet the conditions" (seed: u32) {
   expect_narrowing(model.layered(seed), seed)
 }
 
 test "with extreme costs, narrowing is exact or names a cost that really doesn't fit" (seed: u32) {
   expect_narrowing(model.extreme(seed), seed)
+}
+
+test "an empty list changes no answer, not even the order of ties" (seed: u32) {
+  sample = model.layered(seed)
+  original = sample.solve()
+  same = original.narrow([], marks)
+  var rng = random.new(seed)
+  narrowed = original.narrow(random_rules(edit rng, sample), marks)
+  again = narrowed.narrow([], marks)
+  expect same.top(300) == original.top(300) and again.top(300) == narrowed.top(300)
+  for problem, ways in sample.ways {
+    for way in ways {
+      expect same.best_through(problem, way.label) == original.best_through(problem, way.label)
+      expect again.best_through(problem, way.label) == narrowed.best_through(problem, way.label)
+    }
+  }
 }
