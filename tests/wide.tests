@@ -2,6 +2,7 @@
 // and up to 5 needs for an alternative. They're compared with a tally of the solutions by cost.
 
 import random
+import recurrence { Condition }
 import ./model { Model, Way }
 
 // An alternative's needs add up to less than its own subproblem, counting from the last, so that
@@ -81,5 +82,53 @@ test "the best through a choice has the lowest cost that banning it makes rarer"
   expect through?.cost() == lowest
   if through is some(tree) {
     expect sample.checked(tree).choices.has((problem, way.label))
+  }
+}
+
+// How many solutions of the goal have each number of choices that two tests mark.
+fn tally_of_marks(sample: Model, first: Int, second: Int) -> Map<(Int, Int), i128> {
+  // The two numbers are tallied as one cost. No tree has as many choices as this.
+  base = 100
+  var marked = copy sample
+  for problem, edit ways in marked.ways {
+    for edit way in ways {
+      way.cost =
+        base * Int(marks(first, problem, way.label)) + Int(marks(second, problem, way.label))
+    }
+  }
+
+  Map.of_pairs(tally(marked).map((cost, count) => ((cost / base, cost % base), count)))
+}
+
+fn marks(modulus: Int, problem: Int, label: Int) -> Bool { (problem + label) % modulus == 0 }
+
+fn is_within(condition: Condition<Int>, times: Int) -> Bool {
+  condition.least <= times <= (condition.most else times)
+}
+
+test "narrowing a wide recurrence leaves as many solutions as meet both conditions" (seed: u32) {
+  sample = wide(seed)
+  var rng = random.new(seed)
+  conditions = List.filled_by(2, _ => {
+    least = rng.below(6)
+    most = if rng.below(3) == 0 { none } else { least + rng.below(6) }
+    Condition<Int> { test: 1 + rng.below(4), least, most }
+  })
+
+  var left: i128 = 0
+  for (first, second), count in tally_of_marks(sample, conditions[0].test, conditions[1].test) {
+    if is_within(conditions[0], first) and is_within(conditions[1], second) { left += count }
+  }
+
+  narrowed = sample.solve().narrow(conditions, marks)
+  found = narrowed.top(50).map(tree => sample.checked(tree))
+  expect "{narrowed.count()}" == "{left}" and Set.of(found).size == min(left, 50)
+  for one in found {
+    for condition in conditions {
+      expect is_within(
+        condition,
+        one.choices.count(((p, label)) => marks(condition.test, p, label)),
+      )
+    }
   }
 }
