@@ -107,11 +107,22 @@ fn Table.rules_for<Problem: Key + Copy + Owned + Shown, Label: Key + Copy + Owne
 }
 
 fn check_bounds<Test: Owned>(conditions: [Condition<Test>]) fails InvalidBounds {
+  claim succeeds == every condition in conditions { condition.is_valid() }
+  claim if fails InvalidBounds(bad) {
+    conditions.get(bad.condition) is some(named)
+      and not named.is_valid()
+      and every earlier in conditions[..bad.condition] { earlier.is_valid() }
+  }
+
   for at, condition in conditions {
     if condition.least < 0 or (condition.most is some(most) and most < condition.least) {
       fail InvalidBounds { condition: at, least: condition.least, most: condition.most }
     }
   }
+}
+
+spec fn Condition.is_valid(self) -> Bool {
+  @least >= 0 and if @most is some(most) { most >= 0 and @least <= most }
 }
 
 // Keeps the solutions that meet every limit.

@@ -30,6 +30,9 @@ pub type Solutions<Problem: Key + Copy + Owned + Shown, Label: Key + Copy + Owne
   route_to: List<Route?>,
 }
   claim cheapest.is_optimal(@table.shape, @best_of)
+  claim every entry in @best_of {
+    if entry is some(best) { Int.of(best.cost) is not none }
+  }
   claim routes.are_shortest(@table.shape, @best_of, @route_to)
 
 // A failure holds its subproblems as text. If it were generic, a function that solves two kinds of

@@ -18,6 +18,11 @@ pub data OutOfRange { problem: Size }
 pub fn find_all(shape: Hypergraph, bottom_up: [u32], is_users: fn(Size) -> Bool) -> List<Cheapest?>
     fails OutOfRange {
   claim if succeeds and shape.is_bottom_up(bottom_up) { is_optimal(shape, result) }
+  claim if succeeds {
+    every problem, entry in result {
+      if entry is some(best) { Int.of(best.cost) is not none or not is_users(problem) }
+    }
+  }
 
   var cheapest = List<Cheapest?>.filled(shape.problem_count(), none)
   for at, problem in bottom_up {
