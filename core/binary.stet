@@ -71,3 +71,61 @@ fn BinaryTable.add_node(edit self, joins: [Join]) -> Size {
   @node_count += 1
   @node_count - 1
 }
+
+// The definitions below are for claims, and are never compiled.
+
+// A solution, as a tree of the origins of its joins. It names no nodes, so it means the same in
+// every table.
+pub spec type Outline = empty | joined(Size?, Outline, Outline)
+
+pub spec fn BinaryTable.has_solution(self, outline: Outline) -> Bool {
+  @goal is some(goal) and @solves(goal, outline)
+}
+
+pub spec fn BinaryTable.solves(self, node: Int, outline: Outline) -> Bool {
+  match outline {
+    :empty => node == no_need
+    :joined(origin, left, right) => any join in @joins {
+      join.node == node
+        and join.origin == origin
+        and @solves(join.left, left)
+        and @solves(join.right, right)
+    }
+  }
+}
+
+// Whether a solution starts with this join.
+pub spec fn BinaryTable.fits(self, join: Join, outline: Outline) -> Bool {
+  outline is :joined(origin, left, right)
+    and join.origin == origin
+    and @solves(join.left, left)
+    and @solves(join.right, right)
+}
+
+// No node has two ways to make the same solution.
+pub spec fn BinaryTable.has_no_repeat(self) -> Bool {
+  are_distinct(@joins) and every outline: Outline {
+    every a in @joins {
+      every b in @joins {
+        if a.node == b.node and @fits(a, outline) and @fits(b, outline) { a == b }
+      }
+    }
+  }
+}
+
+pub spec fn are_distinct(joins: [Join]) -> Bool { joins.all_distinct(join => join) }
+
+pub spec fn BinaryTable.is_ordered(self) -> Bool {
+  no_need < @node_count
+    and (if @goal is some(goal) { no_need < goal < @node_count })
+    and (every join in @joins {
+      join.left < join.node and join.right < join.node < @node_count
+    })
+    and are_in_order(@joins)
+}
+
+pub spec fn are_in_order(joins: [Join]) -> Bool {
+  every at, join in joins {
+    every earlier in 0..at { joins[earlier].node <= join.node }
+  }
+}
