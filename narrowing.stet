@@ -49,7 +49,8 @@ pub fn Solutions.narrow<Problem: Key + Copy + Owned + Shown, Label: Key + Copy +
   }
 
   rules = @table.rules_for(conditions, marks)
-  allowed = BinaryTable.of(@table.shape, @bottom_up, @best_of, users => users, rules.is_forbidden)
+  origins = refinement.own_origins(@table.shape)
+  allowed = BinaryTable.of(@table.shape, origins, @bottom_up, @best_of, rules.is_forbidden)
   Narrowed<Problem, Label>.of(@table, Refinement.of(rules.limit(allowed), @table.shape.costs))
 }
 
@@ -63,11 +64,7 @@ pub fn Narrowed.narrow<Problem: Key + Copy + Owned + Shown, Label: Key + Copy + 
 
   rules = @table.rules_for(conditions, marks)
   allowed = BinaryTable.of(
-    @refined.shape,
-    @refined.bottom_up,
-    @best_of,
-    alternative => @refined.origins[alternative],
-    rules.is_forbidden,
+    @refined.shape, @refined.origins, @refined.bottom_up, @best_of, rules.is_forbidden,
   )
 
   Narrowed<Problem, Label>.of(@table, Refinement.of(rules.limit(allowed), @table.shape.costs))

@@ -6,7 +6,8 @@
 
 part proofs/limits
 
-import ./binary { BinaryTable, Join, Outline, no_need }
+import ./binary { BinaryTable, Join, no_need }
+import ./outline as outlines { Outline }
 
 // A solution's count of marked choices has to reach the threshold, or else has to stay below it.
 // `is_marked` is about the user's alternatives.
@@ -203,22 +204,8 @@ fn Span.hull(self, known: Span?) -> Span {
   Span { low: min(@low, other.low), high: max(@high, other.high) }
 }
 
-// The definitions below are for claims, and are never compiled.
+// Whether a solution meets the limit.
 
 pub spec fn Limit.allows(self, outline: Outline) -> Bool {
-  (@times(outline) >= @threshold) == @must_reach
-}
-
-// How many marked choices a solution makes, at every occurrence.
-pub spec fn Limit.times(self, outline: Outline) -> Int {
-  claim result >= 0
-
-  match outline {
-    :empty => 0
-    :joined(origin, left, right) => @mark_of(origin) + @times(left) + @times(right)
-  }
-}
-
-spec fn Limit.mark_of(self, origin: Size?) -> Int {
-  if origin is some(users) and @is_marked.get(users) == true { 1 } else { 0 }
+  (outline.times(@is_marked) >= @threshold) == @must_reach
 }

@@ -15,8 +15,13 @@ pub data Refinement {
 
 // The user's own table, with nothing left out.
 pub fn Refinement.whole(take shape: Hypergraph, take bottom_up: List<u32>) -> Refinement {
-  origins = List<Size?>.filled_by(shape.costs.size, alternative => alternative)
+  origins = own_origins(shape)
   Refinement { shape, bottom_up, origins }
+}
+
+// In the user's own table, each alternative stands for itself.
+pub fn own_origins(shape: Hypergraph) -> List<Size?> {
+  List<Size?>.filled_by(shape.costs.size, alternative => alternative)
 }
 
 // `costs` are those of the user's alternatives. The nodes are reversed, so that the goal is first.

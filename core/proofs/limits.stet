@@ -5,7 +5,7 @@ part of limits
 spec fn Limit.capped(self, count: Int) -> Int { min(count, Int(@threshold)) }
 
 spec fn Limit.sum_with(self, join: Join, a: Int, b: Int) -> Int {
-  @capped(@mark_of(join.origin) + a + b)
+  @capped(outlines.mark_of(join.origin, @is_marked) + a + b)
 }
 
 spec fn Span.has(self, count: Int) -> Bool { @low <= count <= @high }
@@ -195,12 +195,12 @@ proof fn count_is_inside(
   outline: Outline,
 ) {
   require limit.are_inside(given, inside), given.solves(node, outline)
-  claim 0 <= node < inside.size and inside[node].has(limit.capped(limit.times(outline)))
+  claim 0 <= node < inside.size and inside[node].has(limit.capped(outline.times(limit.is_marked)))
 
   if outline is :joined(_, left, right) {
     prove every join in given.joins {
       if given.fits(join, outline) and join.node == node {
-        0 <= node < inside.size and inside[node].has(limit.capped(limit.times(outline)))
+        0 <= node < inside.size and inside[node].has(limit.capped(outline.times(limit.is_marked)))
       }
     } by {
       count_is_inside(limit, given, inside, join.left, left)
@@ -215,7 +215,7 @@ spec fn Survey.belongs(self, given: BinaryTable, share: Share, outline: Outline)
     and share.old_node < min(@inside.size, @outside.size)
     and @inside[share.old_node].has(share.count)
     and if @outside[share.old_node] is some(around) and around.low <= around.high {
-      @limit.are_alike(@limit.capped(@limit.times(outline)), share.count, around)
+      @limit.are_alike(@limit.capped(outline.times(@limit.is_marked)), share.count, around)
         and (share.old_node == no_need or @limit.may_allow(share.count, around))
     }
 }
@@ -273,7 +273,7 @@ proof fn solution_has_share(
     and survey.outside[old_node] is some(around)
     and around.low <= around.high
     and (outline is :empty
-      or survey.limit.may_allow(survey.limit.capped(survey.limit.times(outline)), around))
+      or survey.limit.may_allow(survey.limit.capped(outline.times(survey.limit.is_marked)), around))
   claim has_share_for(shares, kept, old_node, outline)
 
   if outline is :joined(_, left, right) {
