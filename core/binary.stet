@@ -156,7 +156,7 @@ fn Source.pair_up(
 fn BinaryTable.add_node(edit self, joins: [Join]) -> Size {
   spec is_ready = (old self).is_full()
     and joins.size > 0
-    and every join in joins { (old self).can_add(join) }
+    and every join in joins { join.has_needs_before(old @node_count) }
   claim result == old @node_count and @node_count == result + 1
   claim if is_ready { @is_full() and @extends(old self) }
   claim every outline: Outline {
@@ -222,10 +222,13 @@ pub spec fn are_distinct(joins: [Join]) -> Bool { joins.all_distinct(join => joi
 pub spec fn BinaryTable.is_ordered(self) -> Bool {
   no_need < @node_count
     and (if @goal is some(goal) { no_need < goal < @node_count })
-    and (every join in @joins {
-      join.left < join.node and join.right < join.node < @node_count
-    })
+    and (every join in @joins { join.node < @node_count and join.has_needs_before(join.node) })
     and are_in_order(@joins)
+}
+
+// A single need goes on the right.
+pub spec fn Join.has_needs_before(self, node: Int) -> Bool {
+  @left < node and @right < node and (@left == no_need or @right != no_need)
 }
 
 pub spec fn are_in_order(joins: [Join]) -> Bool {

@@ -34,6 +34,20 @@ pub fn Hypergraph.end_alternative(edit self, cost: Int) {
   @need_starts.push(@needs.size)
 }
 
+// Adds a whole alternative to the subproblem that's being built.
+pub fn Hypergraph.add_alternative(edit self, cost: Int, needs: [Size]) {
+  claim if (old self).is_between_alternatives() {
+    @is_between_alternatives()
+      and @need_list(old @costs.size) == needs
+      and every earlier in 0..old @costs.size {
+        @need_list(earlier) == (old self).need_list(earlier)
+      }
+  }
+
+  @needs.extend(needs)
+  @end_alternative(cost)
+}
+
 pub fn Hypergraph.end_problem(edit self) { @alternative_starts.push(@costs.size) }
 
 pub fn Hypergraph.problem_count(self) -> Size { @alternative_starts.size - 1 }
@@ -132,9 +146,22 @@ pub spec fn Hypergraph.is_between_problems(self) -> Bool {
   @alternative_starts.last() == @costs.size
 }
 
+// Whether every need so far has been given to an alternative.
+pub spec fn Hypergraph.is_between_alternatives(self) -> Bool {
+  @need_starts.size == @costs.size + 1
+    and @need_starts.last() == @needs.size
+    and every start in @need_starts { start <= @needs.size }
+}
+
 pub spec fn Hypergraph.offers(self, problem: Int, alternative: Int) -> Bool {
   0 <= problem < @alternative_starts.size - 1
     and @alternative_starts[problem] <= alternative < @alternative_starts[problem + 1]
+}
+
+// The same, but an alternative that has yet to be given to a subproblem belongs to the next one.
+pub spec fn Hypergraph.will_offer(self, problem: Int, alternative: Int) -> Bool {
+  @offers(problem, alternative)
+    or (problem == @size() and @alternative_starts[problem] <= alternative < @costs.size)
 }
 
 pub spec fn Hypergraph.own_cost(self, alternative: Int) -> Int { @costs.get(alternative) else 0 }

@@ -108,8 +108,7 @@ fn Survey.split(self, given: BinaryTable) -> Split {
 // Adds a join for each share of this one's left need and each of its right, if their count is kept.
 fn Survey.split_join(self, join: Join, edit split: Split) {
   spec is_ready = (old split).is_tidy()
-    and join.left < join.node
-    and join.right < join.node
+    and join.has_needs_before(join.node)
     and old split.starts.size <= join.node + 1
   claim if is_ready {
     @has_split_some(join, old split, split) and @covers(join, split.shares, split.joins)

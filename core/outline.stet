@@ -22,6 +22,25 @@ pub spec fn mark_of(origin: Size?, is_marked: [Bool]) -> Int {
   if origin is some(users) and is_marked.get(users) == true { 1 } else { 0 }
 }
 
+// `costs` are those of the user's alternatives.
+pub spec fn Outline.cost(self, costs: [Int]) -> Int {
+  match self {
+    :empty => 0
+    :joined(origin, left, right) => cost_of(origin, costs) + left.cost(costs) + right.cost(costs)
+  }
+}
+
+pub spec fn cost_of(origin: Size?, costs: [Int]) -> Int {
+  if origin is some(users) { costs.get(users) else 0 } else { 0 }
+}
+
+// Whether each alternative of a table costs what the one that it stands for does.
+pub spec fn has_costs(shape: Hypergraph, origins: [Size?], costs: [Int]) -> Bool {
+  origins.size == shape.costs.size and every alternative, origin in origins {
+    shape.own_cost(alternative) == cost_of(origin, costs)
+  }
+}
+
 // Whether the outline solves this subproblem, in a table whose alternatives have these origins.
 pub spec fn Outline.solves(self, shape: Hypergraph, origins: [Size?], problem: Int) -> Bool {
   self is :joined(origin, left, right) and any alternative, own in origins {

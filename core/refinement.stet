@@ -1,9 +1,12 @@
 // The solutions that narrowing has left, as a table that the usual searches can run on. Its
 // subproblems are called nodes here, since several may stand for one of the user's.
 
-import ./binary { BinaryTable, no_need }
+part proofs/refinement
+
+import ./binary { BinaryTable, Join, no_need }
 import ./cheapest { Cheapest }
 import ./hypergraph { Hypergraph }
+import ./outline as outlines { Outline }
 import ./routes { Route, Step }
 
 pub data Refinement {
@@ -27,31 +30,89 @@ pub fn own_origins(shape: Hypergraph) -> List<Size?> {
 // `costs` are those of the user's alternatives. The nodes are reversed, so that the goal is first.
 // One that no solution uses gets no alternatives, so that its cost is never refused.
 pub fn Refinement.of(binary: BinaryTable, costs: [Int]) -> Refinement {
+  claim if binary.is_ordered() { result.shape.is_bottom_up(result.bottom_up) }
+  claim if binary.is_ordered() { outlines.has_costs(result.shape, result.origins, costs) }
+  claim every outline: Outline {
+    if binary.is_ordered() { result.has_solution(outline) == binary.has_solution(outline) }
+  }
+
+  claim if binary.is_ordered() and binary.has_no_repeat() {
+    outlines.has_no_repeat(result.shape, result.origins)
+  }
+
   var shape = Hypergraph.new(), origins = List<Size?>()
   goal = binary.goal else {
     shape.end_problem()
     return Refinement { shape, bottom_up: [hypergraph.goal], origins }
   }
 
-  joins_by_node = binary.joins.chunks_by(join => join.node)
-  var is_used = List.filled(goal + 1, false)
+  var is_used = List.filled(goal + 1, false), end = binary.joins.size
   is_used[goal] = true
-  for joins in reverse joins_by_node[..goal] {
-    for join in joins {
-      if not is_used[join.node] { continue }
-      for need in [join.left, join.right] {
-        is_used[need] = true
-        if need != no_need { shape.add_need(goal - need) }
+  spec var sources: [Int] = []
+  for node in reverse 1..goal + 1 {
+    invariant if binary.is_ordered() {
+      shape.size() == goal + 1 - node
+        and shape.is_between_problems()
+        and end <= binary.joins.size
+        and (every at, join in binary.joins {
+          if join.node <= goal { (at >= end) == (join.node >= node) }
+        })
+        and mirrors(shape, origins, sources, binary, goal, is_used, costs)
+        and (every at in sources { binary.joins[at].node >= node })
+        and every at, join in binary.joins {
+          if node <= join.node <= goal and is_used[join.node] { sources.has(at) }
+        }
+    }
+
+    var start = end
+    while start > 0 and binary.joins[start - 1].node >= node {
+      invariant start <= end and every at in start..end { binary.joins[at].node >= node }
+
+      start -= 1
+    }
+
+    for at in start..end {
+      invariant if binary.is_ordered() {
+        shape.size() == goal - node
+          and mirrors(shape, origins, sources, binary, goal, is_used, costs)
+          and (every done in sources {
+            binary.joins[done].node > node or (binary.joins[done].node == node and done < at)
+          })
+          and every done, join in binary.joins {
+            if (node < join.node <= goal or (join.node == node and done < at))
+                and is_used[join.node] {
+              sources.has(done)
+            }
+          }
       }
 
-      shape.end_alternative(if join.origin is some(users) { costs[users] } else { 0 })
+      join = binary.joins[at]
+      if join.node != node or not is_used[node] { continue }
+
+      is_used[join.left] = true
+      is_used[join.right] = true
+      needs: [Size; 2] = [goal - join.left, goal - join.right]
+      missing = Int(join.left == no_need) + Int(join.right == no_need)
+      cost = if join.origin is some(users) { costs[users] } else { 0 }
+      shape.add_alternative(cost, needs[missing..])
       origins.push(join.origin)
+      spec sources = sources + [at]
     }
 
     shape.end_problem()
+    end = start
   }
 
-  Refinement { shape, bottom_up: List.filled_by(goal, at => u32(goal - 1 - at)), origins }
+  refined = Refinement { shape, bottom_up: List.filled_by(goal, at => u32(goal - 1 - at)), origins }
+  proof if binary.is_ordered() {
+    mirror_is_same(refined, sources, binary, goal, is_used, costs)
+  }
+
+  refined
+}
+
+pub spec fn Refinement.has_solution(self, outline: Outline) -> Bool {
+  outline.solves(@shape, @origins, hypergraph.goal)
 }
 
 // One of the user's alternatives that this node has, or none for a helper. The node has to have a

@@ -16,10 +16,6 @@ spec fn BinaryTable.extends(self, earlier: BinaryTable) -> Bool {
   }
 }
 
-spec fn BinaryTable.can_add(self, join: Join) -> Bool {
-  join.left < @node_count and join.right < @node_count
-}
-
 // No solution starts with two of these joins.
 spec fn BinaryTable.are_apart(self, joins: [Join]) -> Bool {
   every outline: Outline {
@@ -57,7 +53,7 @@ spec fn Source.are_listed(
   binary: BinaryTable,
   joins: [Join],
 ) -> Bool {
-  (every join in joins { binary.can_add(join) })
+  (every join in joins { join.has_needs_before(binary.node_count) })
     and (if outlines.has_no_repeat(@shape, @origins) { binary.are_apart(joins) })
     and every outline: Outline {
       (any join in joins { binary.fits(join, outline) }) == any alternative in 0..next {
@@ -74,7 +70,9 @@ spec fn Source.allows_for(self, needs: [Size], left: Outline, right: Outline) ->
 
 // The two nodes have just the allowed ways to meet the needs.
 spec fn Source.are_paired(self, needs: [Size], binary: BinaryTable, nodes: (Size, Size)?) -> Bool {
-  (if nodes is some((a, b)) { a < binary.node_count and b < binary.node_count })
+  (if nodes is some((a, b)) {
+    max(a, b) < binary.node_count and (a == no_need or b != no_need)
+  })
     and every left: Outline {
       every right: Outline {
         (nodes is some((a, b)) and binary.solves(a, left) and binary.solves(b, right))
@@ -173,7 +171,7 @@ proof fn old_nodes_are_same(
 }
 
 proof fn join_has_solution(binary: BinaryTable, join: Join) {
-  require binary.is_full(), binary.can_add(join)
+  require binary.is_full(), join.has_needs_before(binary.node_count)
   claim any outline: Outline { binary.fits(join, outline) }
 
   prove every left: Outline {
@@ -189,7 +187,7 @@ proof fn join_has_solution(binary: BinaryTable, join: Join) {
 
 proof fn new_node_is_added(before: BinaryTable, after: BinaryTable, joins: [Join]) {
   require before.is_full(), after.adds(before, joins), joins.size > 0
-  require every join in joins { before.can_add(join) }
+  require every join in joins { join.has_needs_before(before.node_count) }
   claim after.is_full() and after.extends(before)
   claim every outline: Outline {
     after.solves(before.node_count, outline) == any join in joins { before.fits(join, outline) }

@@ -68,7 +68,7 @@ spec fn Split.is_tidy(self) -> Bool {
       }
     })
     and every join in @joins {
-      join.left < join.node and join.right < join.node < @shares.size
+      join.node < @shares.size and join.has_needs_before(join.node)
     }
 }
 
