@@ -34,6 +34,34 @@ pub type Narrowed<Problem: Key + Copy + Owned + Shown, Label: Key + Copy + Owned
   route_to: List<Route?>,
   // For each of the user's alternatives, the cheapest step that stands for it in any solution.
   best_steps: List<Step?>,
+  // Every condition that it has been narrowed by.
+  demands: ProofOnly<List<Demand>>,
+}
+  // It has exactly those of the user's solutions that meet every condition, and none twice.
+  claim every outline: Outline {
+    @refined.has_solution(outline) == @table.allows(@demands, outline)
+  }
+  claim @refined.is_sound(@table.shape.costs)
+  claim cheapest.is_optimal(@refined.shape, @best_of)
+
+// Whether this is one of the user's solutions, and meets these demands.
+spec fn Table.allows(self, demands: [Demand], outline: Outline) -> Bool {
+  outline.solves(@shape, refinement.own_origins(@shape), hypergraph.goal)
+    and rules.are_met(demands, outline)
+}
+
+// Whether `demands` has the earlier ones, and then one with the bounds of each condition.
+spec fn follow<Test: Owned>(
+  demands: [Demand],
+  earlier: [Demand],
+  conditions: [Condition<Test>],
+) -> Bool {
+  demands.size == earlier.size + conditions.size
+    and earlier.is_prefix_of(demands)
+    and every at, condition in conditions {
+      demands[earlier.size + at].least == condition.least
+        and demands[earlier.size + at].most == condition.most
+    }
 }
 
 // Keeps the solutions that meet every condition. `marks` is given a condition's test, a subproblem
@@ -43,15 +71,23 @@ pub fn Solutions.narrow<Problem: Key + Copy + Owned + Shown, Label: Key + Copy +
   conditions: [Condition<Test>],
   marks: fn(Test, Problem, Label) -> Bool fails E,
 ) -> Narrowed<Problem, Label> fails InvalidBounds | CostOverflow | E {
-  // Rebuilding the table could change the order of ties.
-  if conditions.is_empty() {
-    return Narrowed<Problem, Label>.of(@table, Refinement.whole(@table.shape, @bottom_up))
+  claim if succeeds {
+    identical(result.table, @table) and follow(result.demands, [], conditions)
   }
 
-  rules = @table.rules_for(conditions, marks)
-  origins = refinement.own_origins(@table.shape)
-  allowed = BinaryTable.of(@table.shape, origins, @bottom_up, @best_of, rules.is_forbidden)
-  Narrowed<Problem, Label>.of(@table, Refinement.of(rules.limit(allowed), @table.shape.costs))
+  wanted = @table.rules_for(conditions, marks)
+  demands = wanted.demands
+  shape = @table.shape
+  origins = refinement.own_origins(shape)
+
+  // Rebuilding the table could change the order of ties, which an empty list mustn't do.
+  refined = if conditions.is_empty() {
+    Refinement { shape, bottom_up: @bottom_up, origins }
+  } else {
+    wanted.apply(shape, origins, @bottom_up, @best_of, shape.costs)
+  }
+
+  Narrowed<Problem, Label>.of(@table, refined, demands)
 }
 
 // Keeps the solutions that meet these conditions too.
@@ -60,47 +96,36 @@ pub fn Narrowed.narrow<Problem: Key + Copy + Owned + Shown, Label: Key + Copy + 
   conditions: [Condition<Test>],
   marks: fn(Test, Problem, Label) -> Bool fails E,
 ) -> Narrowed<Problem, Label> fails InvalidBounds | CostOverflow | E {
+  claim if succeeds {
+    identical(result.table, @table) and follow(result.demands, @demands, conditions)
+  }
+
   if conditions.is_empty() { return self }
 
-  rules = @table.rules_for(conditions, marks)
-  allowed = BinaryTable.of(
-    @refined.shape, @refined.origins, @refined.bottom_up, @best_of, rules.is_forbidden,
-  )
-
-  Narrowed<Problem, Label>.of(@table, Refinement.of(rules.limit(allowed), @table.shape.costs))
+  wanted = @table.rules_for(conditions, marks)
+  demands: ProofOnly<List<Demand>> = proof_only(@demands + wanted.demands)
+  refined =
+    wanted.apply(@refined.shape, @refined.origins, @refined.bottom_up, @best_of, @table.shape.costs)
+  Narrowed<Problem, Label>.of(@table, refined, demands)
 }
-
-// Conditions, with their tests' answers for each of the user's alternatives. What's forbidden
-// needn't be counted, so it all goes in one list.
-type Rules { is_forbidden: List<Bool>, limits: List<Limit> }
 
 fn Table.rules_for<Problem: Key + Copy + Owned + Shown, Label: Key + Copy + Owned + Shown, Test: Owned, E>(
   self,
   conditions: [Condition<Test>],
   marks: fn(Test, Problem, Label) -> Bool fails E,
 ) -> Rules fails InvalidBounds | E {
+  claim if succeeds { follow(result.demands, [], conditions) }
+
   check_bounds(conditions)
-  var is_forbidden = List.filled(@labels.size, false), limits = List<Limit>()
-  for condition in conditions {
-    if condition.most == 0 {
-      @mark(edit is_forbidden, (problem, label) => marks(condition.test, problem, label))
-      continue
-    }
+  var wanted = Rules.new(@labels.size)
+  for at, condition in conditions {
+    invariant follow(wanted.demands, [], conditions[..at])
 
-    var is_marked = List.filled(@labels.size, false)
-    @mark(edit is_marked, (problem, label) => marks(condition.test, problem, label))
-    if condition.least > 0 {
-      limits.push(Limit { is_marked, threshold: u64(condition.least), must_reach: true })
-    }
-
-    if condition.most is some(most) {
-      limits.push(Limit { is_marked, threshold: u64(most) + 1, must_reach: false })
-    }
+    is_marked = @marked_by((problem, label) => marks(condition.test, problem, label))
+    wanted.add(Demand { is_marked, least: condition.least, most: condition.most })
   }
 
-  // The small bounds go first, since they may put a large one out of reach, which makes it cheap.
-  limits.sort_by(limit => limit.threshold)
-  Rules { is_forbidden, limits }
+  wanted
 }
 
 fn check_bounds<Test: Owned>(conditions: [Condition<Test>]) fails InvalidBounds {
@@ -122,30 +147,36 @@ spec fn Condition.is_valid(self) -> Bool {
   @least >= 0 and if @most is some(most) { most >= 0 and @least <= most }
 }
 
-// Keeps the solutions that meet every limit.
-fn Rules.limit(self, take allowed: BinaryTable) -> BinaryTable {
-  for limit in @limits { allowed = limit.apply(allowed) }
-  allowed
-}
-
-// Marks the alternatives that pass a test, and leaves the others as they were.
-fn Table.mark<Problem: Key + Copy + Owned + Shown, Label: Key + Copy + Owned + Shown, E>(
+// Whether each alternative passes a test.
+fn Table.marked_by<Problem: Key + Copy + Owned + Shown, Label: Key + Copy + Owned + Shown, E>(
   self,
-  edit is_marked: List<Bool>,
   passes: fn(Problem, Label) -> Bool fails E,
-) fails E {
+) -> List<Bool> fails E {
+  var is_marked = List.filled(@labels.size, false)
   for number in 0..@shape.problem_count() {
     problem = @problems.key_at(number)
     for alternative in @shape.first_alternative(number)..@shape.alternatives_end(number) {
-      if passes(problem, @labels[alternative]) { is_marked[alternative] = true }
+      is_marked[alternative] = passes(problem, @labels[alternative])
     }
   }
+
+  is_marked
 }
 
 fn Narrowed.of(
   take table: Frozen<Table<Problem, Label>>,
   take refined: Refinement,
+  take demands: ProofOnly<List<Demand>>,
 ) -> Narrowed<Problem, Label> fails CostOverflow {
+  proved require refined.is_sound(table.shape.costs)
+  proved require every outline: Outline {
+    refined.has_solution(outline) == table.allows(demands, outline)
+  }
+
+  claim if succeeds {
+    identical(result.table, old table) and identical(result.demands, old demands)
+  }
+
   best_of = cheapest.find_all(
     refined.shape,
     refined.bottom_up,
@@ -157,5 +188,5 @@ fn Narrowed.of(
 
   route_to = routes.find_all(refined.shape, best_of, refined.bottom_up)
   best_steps = refined.best_steps(best_of, route_to, table.labels.size)
-  Narrowed { table, refined, best_of, route_to, best_steps }
+  Narrowed { table, refined, best_of, route_to, best_steps, demands }
 }

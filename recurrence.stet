@@ -5,15 +5,15 @@ pub module
 part assembly, discovery, narrowed, narrowing, proofs/assembly, proofs/ranking
 
 import big { Nat }
-import ./core/binary { BinaryTable }
 import ./core/cheapest { Cheapest }
 import ./core/derivation { Derivation, Pick, Subtree, Trace }
 import ./core/evaluation
 import ./core/hypergraph { Hypergraph, Plan }
-import ./core/limits { Limit }
+import ./core/outline as outlines { Outline }
 import ./core/ranks { Ranks }
 import ./core/refinement { Refinement }
 import ./core/routes { Route, Step }
+import ./core/rules { Demand, Rules }
 import ./core/tree { Forest, Node }
 
 // One solution, as a tree of the alternatives that it chooses.
@@ -29,6 +29,7 @@ pub type Solutions<Problem: Key + Copy + Owned + Shown, Label: Key + Copy + Owne
   best_of: List<Cheapest?>,
   route_to: List<Route?>,
 }
+  claim @table.shape.is_bottom_up(@bottom_up)
   claim cheapest.is_optimal(@table.shape, @best_of)
   claim every entry in @best_of {
     if entry is some(best) { Int.of(best.cost) is not none }

@@ -1,5 +1,7 @@
 // What a solution is, for the claims about narrowing. None of this is compiled.
 
+part proofs/outline
+
 import ./hypergraph { Hypergraph }
 
 // A solution, as a tree of the user's alternatives. It names no nodes, so it means the same in

@@ -16,12 +16,6 @@ pub data Refinement {
   origins: List<Size?>,
 }
 
-// The user's own table, with nothing left out.
-pub fn Refinement.whole(take shape: Hypergraph, take bottom_up: List<u32>) -> Refinement {
-  origins = own_origins(shape)
-  Refinement { shape, bottom_up, origins }
-}
-
 // In the user's own table, each alternative stands for itself.
 pub fn own_origins(shape: Hypergraph) -> List<Size?> {
   List<Size?>.filled_by(shape.costs.size, alternative => alternative)
@@ -30,14 +24,9 @@ pub fn own_origins(shape: Hypergraph) -> List<Size?> {
 // `costs` are those of the user's alternatives. The nodes are reversed, so that the goal is first.
 // One that no solution uses gets no alternatives, so that its cost is never refused.
 pub fn Refinement.of(binary: BinaryTable, costs: [Int]) -> Refinement {
-  claim if binary.is_ordered() { result.shape.is_bottom_up(result.bottom_up) }
-  claim if binary.is_ordered() { outlines.has_costs(result.shape, result.origins, costs) }
+  claim if binary.is_ordered() and binary.has_no_repeat() { result.is_sound(costs) }
   claim every outline: Outline {
     if binary.is_ordered() { result.has_solution(outline) == binary.has_solution(outline) }
-  }
-
-  claim if binary.is_ordered() and binary.has_no_repeat() {
-    outlines.has_no_repeat(result.shape, result.origins)
   }
 
   var shape = Hypergraph.new(), origins = List<Size?>()
@@ -111,10 +100,6 @@ pub fn Refinement.of(binary: BinaryTable, costs: [Int]) -> Refinement {
   refined
 }
 
-pub spec fn Refinement.has_solution(self, outline: Outline) -> Bool {
-  outline.solves(@shape, @origins, hypergraph.goal)
-}
-
 // One of the user's alternatives that this node has, or none for a helper. The node has to have a
 // solution.
 pub fn Refinement.first_origin(self, node: Size) -> Size? {
@@ -146,4 +131,17 @@ pub fn Refinement.best_steps(
   }
 
   steps
+}
+
+// The definitions below are for claims, and are never compiled.
+
+pub spec fn Refinement.has_solution(self, outline: Outline) -> Bool {
+  outline.solves(@shape, @origins, hypergraph.goal)
+}
+
+// It's in order, has the user's costs, and has no solution twice.
+pub spec fn Refinement.is_sound(self, costs: [Int]) -> Bool {
+  @shape.is_bottom_up(@bottom_up)
+    and outlines.has_costs(@shape, @origins, costs)
+    and outlines.has_no_repeat(@shape, @origins)
 }
