@@ -4,7 +4,30 @@
 part of recurrence
 
 // The lowest cost of any solution that's left, or none if none is.
-pub fn Narrowed.best_cost(self) -> Int? { Int((try @best_of[hypergraph.goal]).cost) }
+pub fn Narrowed.best_cost(self) -> Int? {
+  spec costs = @table.shape.costs
+  claim every outline: Outline {
+    if @table.allows(@demands, outline) { result is some(cost) and cost <= outline.cost(costs) }
+  } by {
+    if @refined.has_solution(outline) {
+      outlines.none_is_cheaper(
+        @refined.shape, @refined.origins, costs, @best_of, hypergraph.goal, outline,
+      )
+    }
+  }
+
+  claim if result is some(cost) {
+    any outline: Outline {
+      @table.allows(@demands, outline) and outline.cost(costs) == cost
+    }
+  } by {
+    outlines.best_is_attained(
+      @refined.shape, @refined.origins, costs, @best_of, @refined.bottom_up, hypergraph.goal,
+    )
+  }
+
+  Int((try @best_of[hypergraph.goal]).cost)
+}
 
 // The cheapest solution that's left. If the best before narrowing is left, it's that one.
 pub fn Narrowed.best(self) -> Tree<Problem, Label>? {

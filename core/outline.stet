@@ -2,6 +2,7 @@
 
 part proofs/outline
 
+import ./cheapest { Cheapest }
 import ./hypergraph { Hypergraph }
 
 // A solution, as a tree of the user's alternatives. It names no nodes, so it means the same in
