@@ -1,7 +1,7 @@
 # Notes
 
 ## Open questions about the spec
-- **May a narrowed sum of products ask for values that can be copied?** It does. `times` uses up its left value, and narrowing shares a product of some of an alternative's needs among several longer ones. `Solutions.evaluate` still takes any value.
+- **May a narrowed sum of products ask for values that can be copied?** It does. `times` uses up its left value, and narrowing shares a product of some of an alternative's needs among several longer ones. `Solutions.evaluate` still takes any value, which is why the result is a type of its own, `Narrowed`.
 
 ## Rules that must always hold
 1. No subproblem is expanded twice, and only those that the goal can reach are expanded at all.
@@ -21,6 +21,6 @@
 - If there are several loops, one is shown, and it may not be the shortest.
 - An alternative whose total is too high for an Int just loses to a cheaper one.
 - A ranking that has failed with `CostOverflow` fails again if it's asked again. It doesn't skip that solution.
-- Narrowing solves a subproblem once for each combination of counts that it keeps, and refuses a best cost that overflows for any of them, even if the narrowed best wouldn't use it.
-- All bounds are checked before any test runs, and the first bad condition is named by its position, from 0.
-- A condition's test is asked at most once about each alternative, and may be asked about one that no solution chooses.
+- Narrowing solves a subproblem once for each combination of counts that it has to tell apart. It refuses a best cost that overflows for any of them that a remaining solution uses, even if the narrowed best doesn't.
+- All bounds are checked before any test runs, and the first bad condition is the one that's named.
+- A condition's test is asked once about each alternative of the original, even one that no solution chooses or that an earlier condition has ruled out.

@@ -1,5 +1,5 @@
 # recurrence
-A Stet package that takes a dynamic programming recurrence, described once, and gives its best solution, its count of solutions, ranked runners-up and the best solution through any choice.
+A Stet package that takes a dynamic programming recurrence, described once, and gives its best solution, its count of solutions, ranked runners-up and the best solution through any choice. It can also narrow those solutions by conditions.
 
 Add it with `stet add PATH/TO/THIS/FOLDER local/recurrence`. Then describe each subproblem as labeled alternatives, each with a cost and the subproblems that it needs:
 
@@ -56,6 +56,58 @@ To pass a closure, name the two types: `recurrence.solve<Int, Text>(6, (amount, 
 
 A `Tree` has `problem()`, `label()`, `own_cost()`, `cost()` and `children()`, and can be compared and shown. `walk()` visits its subtrees, and `labels()` lists their labels. A subtree that occurs many times is stored once, but those two calls and the tree's text spell out every occurrence.
 
+## Narrowing
+`narrow` keeps the solutions that meet every one of a list of conditions. It leaves the original as it was, and never expands your recurrence again.
+
+```stet
+import local/recurrence { Alternatives, Condition, forbid, insist }
+
+fn pay(amount: Int, edit ways: Alternatives<Int, Text>) {
+  if amount == 0 { ways.add("done", 0) }
+  for coin in [1, 3, 4] {
+    if coin <= amount { ways.add("pay {coin}", 1, [amount - coin]) }
+  }
+}
+
+// Says whether a condition's test marks a choice. Here a test is just a label.
+fn is_labeled(test: Text, _amount: Int, label: Text) -> Bool { label == test }
+
+fn main() {
+  solutions = recurrence.solve(6, pay)
+  narrowed = solutions.narrow([forbid("pay 3")], is_labeled)
+  Console.print("{narrowed.top(9).map(tree => tree.cost())}")  // [3, 3, 3, 6]
+
+  again = narrowed.narrow([insist("pay 4"), Condition { test: "pay 1", most: 2 }], is_labeled)
+  Console.print("{again.count()} ways")  // 3 ways
+}
+```
+A `Condition { test, least, most }` says how many times a solution may make the choices that its test marks, counting every occurrence in the tree. `least` is 0 and there's no `most` unless you give them. `forbid(test)` means never, and `insist(test)` means at least once.
+
+A test is any value of yours, such as a label, a range of projects, or a variant if you have several kinds. The second argument of `narrow` runs it on a subproblem and a label, and may be a closure.
+
+The result is a `Narrowed`, which has all the methods of `Solutions`, including `narrow`, and gives the same type of `Tree`.
+- Extra costs are measured from the narrowed best. `problems` and `choices` stay whole, with no extra cost for an alternative that no remaining solution chooses.
+- `evaluate` never weighs such an alternative, and may weigh the others many times. It needs values that can be copied.
+- If the best tree meets the conditions, it's still the best. Other ties fall in a fixed but unspecified order, and an empty list changes nothing.
+- If nothing meets the conditions, the count is 0 and there's no best.
+
+| `narrow` fails with | When |
+|-|-|
+| `InvalidBounds` | A condition has a negative bound, or a least above its most. It gives that condition's position, from 0. |
+| `CostOverflow` | The best that's left for a subproblem, at some count of marked choices, doesn't fit in an Int. |
+| Your own failure | Your test fails. |
+
+### Which conditions are expensive
+Each test is run once on each alternative. Beyond that:
+- **Forbidding is cheap.** Any number of things together take about as long as `solve`.
+- **Each other bound takes a pass over the table,** which is about half a `solve` if the table doesn't grow. That's all that a bound costs if no solution can reach it, or if every solution meets it.
+- **A bound that's within reach splits the table.** A bound of k makes up to k + 1 copies of a subproblem, and up to (k + 1)² of an alternative for each need after its first. So a bound in the thousands is expensive, and most of all where the recurrence branches.
+- **Conditions that overlap multiply.** A subproblem is only split where marked choices can be made both inside it and outside it. So limits on separate stretches of a sequence are cheap, but insisting on 20 labels that can each occur anywhere makes up to 2^20 copies.
+
+Bounds are applied from the smallest up. To apply a strict one first, narrow by it alone, and then narrow the result.
+
+test/projects.stet chooses among 100 projects, with 710,016 subproblems. `solve` takes 0.4 s, forbidding ten projects 0.3 s, and that together with ten insisted on and at most three of another twenty 2.6 s.
+
 ## Size and speed
 Nothing recurses, so depth is no problem. `solve` takes time and memory in proportion to the table, and each tree roughly in proportion to its distinct subtrees. The `graph` package, which orders the table, numbers subproblems and needs in 32 bits. An exact count can be astronomically long where a recurrence branches at every level, so count those by a modulus.
 
@@ -83,9 +135,16 @@ test/large.stet gave these times on one core. A hand-written loop that finds onl
 - `best_through` makes its choice, and no solution that makes it is cheaper. It costs exactly `extra_cost` more than the best, and is none just when no solution makes the choice.
 - `choices` has all of a subproblem's alternatives and no others, each with its own cost and its `extra_cost`.
 
+`narrow` runs your tests, and builds a second table from their answers.
+- That table has exactly those of your solutions that meet every condition, however many times it has been narrowed: none that breaks one, none missing and none twice.
+- The narrowed `best_cost` is the cost of one of them, and none is cheaper. It's none just when no solution is left.
+- The check of the bounds refuses just the lists that have a bad one, and names the first.
+
 ### Where the proofs stop
 - They're about the calls that return. They don't show that a call ends, that it doesn't panic, or that it fails only when it should.
 - They can't see the calls of your function. So it's only tested that each expansion calls it just once, and that the table holds what it gave.
+- In the same way, it's only tested that a condition marks the choices that your test says it does.
+- The narrowed table is searched by the same code as the first, but its trees, counts and extra costs are only tested.
 - Where `best_through` fails with `CostOverflow`, `extra_cost` is only proved not to be too high.
 - They assume the claims of std and of the `graph` package, which orders the table.
 - Those of generic code are checked for a few subproblem and label types, such as Int and the demo's.
@@ -97,5 +156,6 @@ Before a loop is shown, each of its links is looked up in the table, and `solve`
 - These are compared with a list of every solution, on small random recurrences: that `solve` accepts them, that the table holds just the alternatives and costs that you gave, that the ranking starts with `best`, that `top` gives its start, that `best_through` is `best` where that makes the choice, the counts, the order of `choices`, `walk`, when two trees are equal, and what `evaluate` returns and weighs.
 - So are recurrences with costs at the ends of an Int's range. Each best cost, count, rank and extra cost is exact, and `CostOverflow` only comes from a cost that really doesn't fit.
 - Wider recurrences, with too many solutions to list, are compared with a tally of their solutions by cost.
+- Random conditions, given at once or in turns, are compared with a filtered list of every solution, with ordinary and with extreme costs. That covers `best`, the ranking, `best_through`, the counts, the extra costs, `choices`, `evaluate`, that the best tree is kept, and that `CostOverflow` names a subtree that doesn't fit in a solution that's left. On wider recurrences, the narrowed count is compared with a tally.
 - On random recurrences, just the reachable subproblems are expanded, once each, and `solve` fails with `Loop` exactly when there is one.
-- Examples cover ties, the failure for a repeated label, a tree's text and `labels`, that `evaluate` frees its values as it goes, trees with 2^100 leaves and recurrences a million deep. The example above is run in a program that imports the package.
+- Examples cover ties, the failure for a repeated label, a tree's text and `labels`, that `evaluate` frees its values as it goes, trees with 2^100 leaves and recurrences a million deep. For narrowing, they cover bounds up to the largest Int, a depth of 100,000 and an alternative with 50,000 needs. The two examples above are run in a program that imports the package.

@@ -18,6 +18,8 @@ pub data Refinement {
 
 // In the user's own table, each alternative stands for itself.
 pub fn own_origins(shape: Hypergraph) -> List<Size?> {
+  claim result.size == shape.costs.size and every at, origin in result { origin == at }
+
   List<Size?>.filled_by(shape.costs.size, alternative => alternative)
 }
 
