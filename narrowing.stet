@@ -118,9 +118,7 @@ fn Table.rules_for<Problem: Key + Copy + Owned + Shown, Label: Key + Copy + Owne
 
   check_bounds(conditions)
   var wanted = Rules.new(@labels.size)
-  for at, condition in conditions {
-    invariant follow(wanted.demands, [], conditions[..at])
-
+  for condition in conditions {
     is_marked = @marked_by((problem, label) => marks(condition.test, problem, label))
     wanted.add(Demand { is_marked, least: condition.least, most: condition.most })
   }

@@ -165,13 +165,7 @@ fn Limit.spans_inside(self, given: BinaryTable) -> List<Span> {
 
   var spans = List.filled(given.node_count, Span { low: @threshold, high: 0 })
   spans[no_need] = Span { low: 0, high: 0 }
-  for at, join in given.joins {
-    invariant if given.is_ordered() {
-      spans[no_need] == Span { low: 0, high: 0 }
-        and (every span in spans { span.high <= @threshold })
-        and every done in 0..at { @is_inside(spans, given.joins[done]) }
-    }
-
+  for join in given.joins {
     spans[join.node] = @span_with(join, spans[join.left], spans[join.right]).hull(spans[join.node])
   }
 

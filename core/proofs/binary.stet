@@ -123,11 +123,7 @@ proof fn next_need_is_paired(
       (after.solves(a, left) and after.solves(b, right)) == source.allows_for(needs, left, right)
     }
   } by {
-    prove after.solves(b, right)
-      == (right.solves(source.shape, source.origins, needs[last])
-        and right.times(source.is_forbidden) == 0)
     if last < 2 {
-      prove before.solves(pair.left, :empty)
       prove after.solves(a, left) == source.allows_for(needs[..last], :empty, left)
     } else if left is :joined(none, first, second) {
       prove after.solves(a, left) == source.allows_for(needs[..last], first, second)
@@ -161,8 +157,6 @@ proof fn old_nodes_are_same(
   claim every node in 0..before.node_count {
     after.solves(node, outline) == before.solves(node, outline)
   }
-
-  prove every join in after.joins { join.node == before.node_count or before.joins.has(join) }
 
   if outline is :joined(_, left, right) {
     old_nodes_are_same(before, after, joins, left)
@@ -200,21 +194,12 @@ proof fn new_node_is_added(before: BinaryTable, after: BinaryTable, joins: [Join
     after.joins[at] == Join { ..joins[at - start], node: before.node_count }
   }
 
-  prove after.is_ordered()
   prove every outline: Outline {
     every node in 0..before.node_count {
       after.solves(node, outline) == before.solves(node, outline)
     }
   } by {
     old_nodes_are_same(before, after, joins, outline)
-  }
-
-  prove every outline: Outline {
-    every join in after.joins { after.fits(join, outline) == before.fits(join, outline) }
-  }
-
-  prove every outline: Outline {
-    after.solves(before.node_count, outline) == any join in joins { before.fits(join, outline) }
   }
 
   prove every join in joins {
@@ -224,6 +209,5 @@ proof fn new_node_is_added(before: BinaryTable, after: BinaryTable, joins: [Join
   }
 
   join_has_solution(before, joins[0])
-  prove any outline: Outline { after.solves(before.node_count, outline) }
   prove if before.has_no_repeat() and before.are_apart(joins) { are_distinct(after.joins) }
 }

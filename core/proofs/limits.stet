@@ -242,6 +242,8 @@ proof fn solution_belongs(
     } by {
       solution_belongs(survey, given, shares, kept, made.left, left)
       solution_belongs(survey, given, shares, kept, made.right, right)
+
+      // The true count of each need is within the span that the other was judged against.
       count_is_inside(survey.limit, given, survey.inside, join.left, left)
       count_is_inside(survey.limit, given, survey.inside, join.right, right)
     }
@@ -328,14 +330,10 @@ proof fn goal_keeps_just_allowed(
 
   if kept.goal is some(node) and kept.solves(node, outline) {
     solution_belongs(survey, given, shares, kept, node, outline)
-    prove given.has_solution(outline) and survey.limit.allows(outline)
   }
 
   if given.goal is some(goal) and given.solves(goal, outline) and survey.limit.allows(outline) {
     solution_has_share(survey, given, shares, kept, goal, outline)
-    prove every node in 0..shares.size {
-      if shares.key_at(node).old_node == goal and kept.solves(node, outline) { kept.goal == node }
-    }
   }
 }
 
@@ -366,12 +364,8 @@ proof fn joins_are_same(
       every y in given.joins {
         if survey.splits(x, shares, a) and survey.splits(y, shares, b) { x == y }
       }
-    } by {
-      prove given.fits(x, outline) and given.fits(y, outline)
     }
 
-    prove shares.key_at(a.left).old_node == shares.key_at(b.left).old_node
-    prove shares.key_at(a.right).old_node == shares.key_at(b.right).old_node
     prove every x in kept.joins {
       every y in kept.joins {
         if x.node == a.left and y.node == b.left and kept.fits(x, left) and kept.fits(y, left) {

@@ -37,7 +37,6 @@ pub proof fn none_is_cheaper(
       }
     } by {
       needs_are_no_cheaper(shape, origins, costs, best_of, shape.need_list(alternative), outline)
-      prove cheapest.is_usable(shape, best_of, alternative)
     }
   }
 }

@@ -99,10 +99,6 @@ proof fn nodes_are_same(
     nodes_are_same(refined, sources, binary, goal, is_used, costs, right)
     prove binary.solves(no_need, left) == (left is :empty)
     prove binary.solves(no_need, right) == (right is :empty)
-    prove every alternative, at in sources {
-      outline.starts_with(refined.shape, refined.origins, alternative)
-        == binary.fits(binary.joins[at], outline)
-    }
   }
 }
 
@@ -124,9 +120,7 @@ proof fn mirror_is_same(
 
   claim if binary.has_no_repeat() { outlines.has_no_repeat(refined.shape, refined.origins) }
 
-  prove every node in 0..goal { hypergraph.place(refined.bottom_up, node) == goal - 1 - node } by {
-    prove refined.bottom_up[goal - 1 - node] == node
-  }
+  prove every node in 0..goal { hypergraph.place(refined.bottom_up, node) == goal - 1 - node }
 
   prove every outline: Outline {
     refined.has_solution(outline) == binary.has_solution(outline)
