@@ -198,7 +198,6 @@ fn Span.hull(self, known: Span?) -> Span {
 }
 
 // Whether a solution meets the limit.
-
 pub spec fn Limit.allows(self, outline: Outline) -> Bool {
   (outline.times(@is_marked) >= @threshold) == @must_reach
 }

@@ -178,6 +178,19 @@ test "an alternative with 50,000 needs is narrowed, and its trees are built" {
   expect (try narrowed.best_through(1, "b")).children().size == 50_000
 }
 
+// The random recurrences seldom have a tie of this shape.
+test "the best tree stays best, though one with another count ties with it" {
+  original = recurrence.solve<Int, Text>(0, (n, edit ways) => {
+    if n == 0 { return ways.add("pair", 0, [1, 1]) }
+    ways.add("dear", 5)
+    ways.add("plain", 0)
+    ways.add("rival", 0)
+  })
+
+  narrowed = original.narrow([Condition { test: "plain", least: 1 }], is_labeled)
+  expect "{try narrowed.best()}" == "pair(plain, plain)" and narrowed.best() == original.best()
+}
+
 data Unsure { problem: Int }
 
 test "a test's failure is passed on" {
@@ -214,4 +227,21 @@ test "a cost is refused if it doesn't fit, but not if only the sum of the first 
 
   expect cancelling([1, 1, 2]).narrow([forbid("cheap")], is_labeled).best_cost()
     == Int.max_value() - 1
+}
+
+test "a cost that doesn't fit is only refused if a solution that's left has it" {
+  original = recurrence.solve<Int, Text>(0, (n, edit ways) => match n {
+    0 => {
+      ways.add("stay", 0)
+      ways.add("go", 0, [1])
+    }
+    1 => {
+      ways.add("cheap", 1)
+      ways.add("dear", 1, [2])
+    }
+    else => ways.add("end", Int.max_value())
+  })
+
+  expect original.narrow([forbid("cheap")], is_labeled) fails CostOverflow { problem: "1" }
+  expect costs(original.narrow([forbid("cheap"), forbid("go")], is_labeled)) == [0]
 }
