@@ -237,6 +237,20 @@ pub Ranking<Problem, Label> is Iterator {
   }
 }
 
+// The cheapest solution that costs strictly more than the best, or none if no solution does. If
+// several have that cost, it's the same one each time.
+pub fn Solutions.runner_up(self) -> Tree<Problem, Label>? fails CostOverflow {
+  step = try routes.runner_up_step(@table.shape, @best_of, @route_to)
+  chain = routes.detour(@table.shape, @route_to, step)
+  @assemble(routes.detour_version, :detour(chain)).tree
+}
+
+// How much more `runner_up` costs than `best`, without building either. The gap between two costs
+// may not fit in an Int.
+pub fn Solutions.margin(self) -> i128? {
+  @extra_cost_of(try routes.runner_up_step(@table.shape, @best_of, @route_to))
+}
+
 // The cheapest solution that chooses `label` for `problem` at least once, or none if no solution
 // does. If `best` makes that choice, this is the same tree.
 pub fn Solutions.best_through(self, problem: Problem, label: Label) -> Tree<Problem, Label>?

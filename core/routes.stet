@@ -117,6 +117,26 @@ pub fn is_better(route: Route, known: Route?) -> Bool {
   route.extra_cost < rival.extra_cost or (route.is_in_best and not rival.is_in_best)
 }
 
+// The first step with the lowest extra cost above 0, or none if every solution ties for best.
+//
+// The cheapest solution through it is a runner-up. Any solution that costs more than the best has a
+// topmost step with slack. That step's extra cost is just its slack, which the solution pays.
+pub fn runner_up_step(shape: Hypergraph, best_of: [Cheapest?], routes: [Route?]) -> Step? {
+  var lowest: i128 = 0, chosen: Step? = none
+  for problem in 0..shape.problem_count() {
+    for alternative in shape.first_alternative(problem)..shape.alternatives_end(problem) {
+      step = Step { problem, alternative }
+      extra = through(shape, best_of, routes, step)?.extra_cost else continue
+      if extra > 0 and (chosen is none or extra < lowest) {
+        lowest = extra
+        chosen = step
+      }
+    }
+  }
+
+  chosen
+}
+
 // The version that `detour` gives the subproblems on its chain.
 pub const detour_version = 1
 

@@ -2,7 +2,7 @@
 // code.
 
 import random
-import recurrence { Alternatives, Solutions, Tree }
+import recurrence { Alternatives, CostOverflow, Solutions, Tree }
 
 pub data Way { label: Int, cost: Int, needs: List<Int> }
 
@@ -151,4 +151,28 @@ pub fn Model.checked(self, tree: Tree<Int, Int>, problem: Int = 0) -> Solution {
 
   expect tree.cost() == whole.cost
   whole
+}
+
+// Expects the margin and the runner-up of these solutions. The tree may only be refused for a cost
+// that doesn't fit.
+pub fn Model.expect_runner_up(
+  self,
+  all: [Solution],
+  margin: i128?,
+  runner_up: fn() -> Tree<Int, Int>? fails CostOverflow,
+) {
+  [lowest, second, ..] = Set.of(all.map(one => one.cost)).keys().sorted() else {
+    expect margin is none and runner_up() is none
+    return
+  }
+
+  expect margin == second - lowest
+  candidates = all.filter(one => one.cost == second)
+  found = runner_up() catch CostOverflow(e) {
+    expect candidates.any(one => @overflows(one).has(e.problem))
+    return
+  }
+
+  expect found is some(tree) and candidates.has(@checked(tree))
+  expect runner_up() == found
 }

@@ -85,6 +85,15 @@ test "the best through a choice has the lowest cost that banning it makes rarer"
   }
 }
 
+test "the runner-up of a wide recurrence has the second lowest cost" (seed: u32) {
+  sample = wide(seed)
+  solutions = sample.solve()
+  costs = tally(sample).keys().sorted()
+  second = costs.get(1).map(cost => i128(cost))
+  expect solutions.runner_up().map(tree => sample.checked(tree).cost) == second
+  expect solutions.margin() == second.map(cost => cost - costs[0])
+}
+
 // How many solutions of the goal have each number of choices that two tests mark.
 fn tally_of_marks(sample: Model, first: Int, second: Int) -> Map<(Int, Int), i128> {
   // The two numbers are tallied as one cost. No tree has as many choices as this.

@@ -1,0 +1,101 @@
+import recurrence { CostOverflow, Solutions }
+import ./model
+
+fn coins(goal: Int = 6) -> Solutions<Int, Text> {
+  recurrence.solve<Int, Text>(goal, (amount, edit ways) => {
+    if amount == 0 { ways.add("done", 0) }
+    for coin in [1, 3, 4] {
+      if coin <= amount { ways.add("pay {coin}", 1, [amount - coin]) }
+    }
+  })
+}
+
+test "the runner-up takes one more coin, and is the same each time" {
+  solutions = coins()
+  runner_up = try solutions.runner_up()
+  expect solutions.best_cost() == 2 and solutions.margin() == 1 and runner_up.cost() == 3
+  expect runner_up.labels().sorted() == ["done", "pay 1", "pay 1", "pay 4"]
+  expect solutions.runner_up() == runner_up and coins().runner_up() == runner_up
+}
+
+test "there's no runner-up if there's no solution, or just one" {
+  solutions = coins(each(-1, 0, 2))
+  expect solutions.runner_up() is none and solutions.margin() is none
+}
+
+test "a tie for best and a dead end are both passed over" {
+  solutions = recurrence.solve<Int, Text>(0, (n, edit ways) => {
+    if n > 0 { return }
+    ways.add("a", -5)
+    ways.add("b", -5)
+    ways.add("c", -4, [1])
+    ways.add("d", -1)
+  })
+
+  expect "{try solutions.runner_up()}" == "d" and solutions.margin() == 4
+}
+
+// The goal needs subproblem 1 twice.
+fn pair() -> Solutions<Int, Text> {
+  recurrence.solve<Int, Text>(0, (n, edit ways) => {
+    if n == 0 { return ways.add("pair", 0, [1, 1]) }
+    ways.add("a", 1)
+    ways.add("b", 5)
+  })
+}
+
+test "a subproblem that's needed twice only changes in one place" {
+  runner_up = try pair().runner_up()
+  expect pair().margin() == 4 and runner_up.cost() == 6
+  expect "{runner_up}" is "pair(a, b)" | "pair(b, a)"
+}
+
+// Every solution ties for best, unless it makes the detour at level 77.
+fn ladder(top: Int) -> Solutions<Int, Text> {
+  recurrence.solve<Int, Text>(top, (level, edit ways) => {
+    if level == 0 { return ways.add("done", 0) }
+    ways.add("left", 1, [level - 1])
+    ways.add("right", 1, [level - 1])
+    if level == 77 { ways.add("detour", 8, [76]) }
+  })
+}
+
+test "the runner-up is found behind any number of ties, however deep it is" {
+  top = each(200, 200_000)
+  solutions = ladder(top)
+  runner_up = try solutions.runner_up()
+  expect solutions.best_cost() == top and solutions.margin() == 7
+  expect runner_up.cost() == top + 7 and runner_up.labels().has("detour")
+}
+
+test "there's no runner-up if 2^76 solutions all tie" {
+  expect ladder(76).runner_up() is none and ladder(76).margin() is none
+}
+
+test "a margin that's too large for an Int is exact" {
+  solutions = recurrence.solve<Int, Text>(0, (_, edit ways) => {
+    ways.add("low", Int.min_value())
+    ways.add("high", Int.max_value())
+  })
+
+  expect solutions.margin() == (i128(1) << 64) - 1
+  expect solutions.runner_up()?.cost() == Int.max_value()
+}
+
+test "a runner-up that costs too much for an Int is refused, but still has its margin" {
+  solutions = recurrence.solve<Int, Text>(1, (n, edit ways) => {
+    if n == 1 { return ways.add("on", Int.max_value(), [0]) }
+    ways.add("free", 0)
+    ways.add("paid", 1)
+  })
+
+  expect solutions.margin() == 1
+  expect solutions.runner_up() fails CostOverflow { problem: "1" }
+}
+
+test "the runner-up has the second lowest cost, with ordinary or extreme costs" (seed: u32) {
+  for sample in [model.layered(seed), model.extreme(seed)] {
+    solutions = sample.solve() catch CostOverflow(_) { continue }
+    sample.expect_runner_up(sample.solutions(), solutions.margin(), () => solutions.runner_up())
+  }
+}
