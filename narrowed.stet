@@ -66,11 +66,25 @@ pub NarrowedRanking<Problem, Label> is Iterator {
   }
 }
 
+// The cheapest solution that's left and costs strictly more than the narrowed best, or none if
+// there's none. If several have that cost, it's the same one each time.
+pub fn Narrowed.runner_up(self) -> Tree<Problem, Label>? fails CostOverflow {
+  @assemble_through(try routes.runner_up_step(@refined.shape, @best_of, @route_to))
+}
+
+// How much more `runner_up` costs than the narrowed best, without building either.
+pub fn Narrowed.margin(self) -> i128? {
+  @extra_cost_of(try routes.runner_up_step(@refined.shape, @best_of, @route_to))
+}
+
 // The cheapest solution that's left and chooses `label` for `problem` at least once, or none if
 // there's none. If `best` makes that choice, this is the same tree.
 pub fn Narrowed.best_through(self, problem: Problem, label: Label) -> Tree<Problem, Label>?
     fails CostOverflow {
-  step = try @best_step(problem, label)
+  @assemble_through(try @best_step(problem, label))
+}
+
+fn Narrowed.assemble_through(self, step: Step) -> Tree<Problem, Label> fails CostOverflow {
   @assemble(routes.detour_version, :detour(routes.detour(@refined.shape, @route_to, step)))
 }
 

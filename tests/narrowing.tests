@@ -53,6 +53,7 @@ fn expect_answers(sample: Model, narrowed: Narrowed<Int, Int>, left: List<Soluti
   expect narrowed.best().map(tree => sample.checked(tree).cost) == lowest
   expect narrowed.best() == narrowed.top(1).first()
   expect_ranking(sample, narrowed, left)
+  sample.expect_runner_up(left, narrowed.margin(), () => narrowed.runner_up())
   expect_sum_of_products(narrowed, left)
 }
 
@@ -170,6 +171,7 @@ test "an empty list changes no answer, not even the order of ties" (seed: u32) {
   narrowed = original.narrow(random_rules(edit rng, sample), marks)
   again = narrowed.narrow([], marks)
   expect same.top(300) == original.top(300) and again.top(300) == narrowed.top(300)
+  expect same.runner_up() == original.runner_up() and again.runner_up() == narrowed.runner_up()
   for problem, ways in sample.ways {
     for way in ways {
       expect same.best_through(problem, way.label) == original.best_through(problem, way.label)

@@ -1,4 +1,4 @@
-import recurrence { CostOverflow, Solutions }
+import recurrence { Condition, CostOverflow, Solutions, forbid, insist }
 import ./model
 
 fn coins(goal: Int = 6) -> Solutions<Int, Text> {
@@ -98,4 +98,45 @@ test "the runner-up has the second lowest cost, with ordinary or extreme costs" 
     solutions = sample.solve() catch CostOverflow(_) { continue }
     sample.expect_runner_up(sample.solutions(), solutions.margin(), () => solutions.runner_up())
   }
+}
+
+fn is_labeled(wanted: Text, _problem: Int, label: Text) -> Bool { label == wanted }
+
+test "a narrowed margin is measured from the narrowed best" {
+  original = coins()
+  narrowed = original.narrow([forbid("pay 3")], is_labeled)
+  expect narrowed.margin() == 3 and original.margin() == 1
+  expect (try narrowed.runner_up()).labels() == List<Text>.filled(6, "pay 1") + ["done"]
+}
+
+test "there's no runner-up if the solutions that are left all tie, or if none is left" {
+  tied = coins().narrow([insist("pay 1"), insist("pay 3")], is_labeled)
+  expect tied.top(9).map(tree => tree.cost()) == [4, 4, 4, 4]
+  expect tied.runner_up() is none and tied.margin() is none
+
+  empty = tied.narrow([insist("pay 4")], is_labeled)
+  expect empty.best() is none and empty.runner_up() is none and empty.margin() is none
+}
+
+test "a narrowed runner-up may only make choices that have no extra cost" {
+  narrowed = pair().narrow([insist("b")], is_labeled)
+  runner_up = try narrowed.runner_up()
+  expect narrowed.choices(1).all(choice => choice.extra_cost == 0)
+  expect narrowed.margin() == 4 and "{runner_up}" == "pair(b, b)" and runner_up.cost() == 10
+}
+
+test "a narrowed runner-up may only differ in how a count is shared among the first needs" {
+  solutions = recurrence.solve<Int, Text>(0, (n, edit ways) => {
+    if n == 0 { return ways.add("all", 0, [1, 2, 9]) }
+    ways.add("a", 0)
+    ways.add("b", n)
+  })
+
+  narrowed = solutions.narrow([Condition { test: "b", least: 1, most: 1 }], is_labeled)
+  expect "{try narrowed.runner_up()}" == "all(a, b, a)" and narrowed.margin() == 1
+}
+
+test "a narrowed runner-up is found behind ties that are 100,000 deep" {
+  narrowed = ladder(100_000).narrow([insist("left")], is_labeled)
+  expect narrowed.margin() == 7 and narrowed.runner_up()?.cost() == 100_007
 }
