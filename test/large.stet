@@ -87,6 +87,14 @@ fn ask_everything<Problem: Key + Copy + Owned + Shown, Label: Key + Copy + Owned
   costs = timed("top {runners_up}", () => solutions.top(runners_up).map(tree => tree.cost()))
   if costs.size != runners_up or not costs.is_sorted() { panic("the ranking is wrong") }
 
+  margin = timed("margin", () => solutions.margin())
+  second = timed("runner-up", () => solutions.runner_up()) else panic("there's no runner-up")
+  if second.cost() <= best_cost or costs.any(cost => best_cost < cost < second.cost()) {
+    panic("the runner-up is wrong")
+  }
+
+  if margin != i128(second.cost() - best_cost) { panic("the margin is wrong") }
+
   problem = problems[problems.size / 2]
   choice = solutions.choices(problem)[0]
   through = timed("best through a choice", () => solutions.best_through(problem, choice.label))

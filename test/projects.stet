@@ -37,6 +37,8 @@ fn check(is_true: Bool, what: Str) {
 fn main() {
   original = timed("solve", plans)
   check(original.problems().size == 710_016 and original.best_cost() == -17_416, "the original")
+  check(timed("margin", () => original.margin()) == 4, "the margin")
+  check(timed("runner-up", () => original.runner_up())?.cost() == -17_412, "the runner-up")
 
   insisted = List.filled_by(10, at => insist(Projects { first: at, last: at }))
   forbidden = List.filled_by(10, at => forbid(Projects { first: 10 + at, last: 10 + at }))
@@ -44,7 +46,11 @@ fn main() {
   narrowed = timed("all 21", () => original.narrow(insisted + forbidden + [limited], takes_one_of))
   check("{timed("count", () => narrowed.count())}" == "1419642331750386800088", "the count")
   check(narrowed.best_cost() == -16_320 and "{narrowed.count_best()}" == "1", "the best cost")
-  for tree in timed("top 1000", () => narrowed.top(1000)) {
+  check(timed("narrowed margin", () => narrowed.margin()) == 4, "the narrowed margin")
+  runner_up =
+    timed("narrowed runner-up", () => narrowed.runner_up()) else panic("there's no runner-up")
+  check(runner_up.cost() == -16_316, "the narrowed runner-up")
+  for tree in timed("top 1000", () => narrowed.top(1000)) + [runner_up] {
     taken = tree.labels()
     check(taken[..10].all(is_taken => is_taken) and not taken[10..20].has(true), "a fixed project")
     check(taken[20..40].count(is_taken => is_taken) <= 3, "the limit")
