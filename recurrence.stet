@@ -240,14 +240,55 @@ pub Ranking<Problem, Label> is Iterator {
 // The cheapest solution that costs strictly more than the best, or none if no solution does. If
 // several have that cost, it's the same one each time.
 pub fn Solutions.runner_up(self) -> Tree<Problem, Label>? fails CostOverflow {
+  claim if succeeds and result is some(second) {
+    @table.has_solution(second) and @best_cost() is some(lowest) and lowest < second.cost()
+  }
+
+  // Every solution ties for best, or else costs at least as much as this one.
+  claim every plan: Plan {
+    if succeeds and @table.shape.is_solved_by(hypergraph.goal, plan) {
+      cost = @table.shape.plan_cost(plan)
+      @best_cost() == cost or (result is some(second) and second.cost() <= cost)
+    }
+  } by {
+    chosen = routes.runner_up_step(@table.shape, @best_of, @route_to)
+    routes.no_plan_is_between(@table.shape, @best_of, @route_to, chosen, hypergraph.goal, plan)
+  }
+
+  claim if succeeds and @margin() returns margin {
+    if result is some(second) {
+      @best_cost() is some(lowest) and margin == second.cost() - lowest
+    } else {
+      margin is none
+    }
+  }
+
   step = try routes.runner_up_step(@table.shape, @best_of, @route_to)
   chain = routes.detour(@table.shape, @route_to, step)
-  @assemble(routes.detour_version, :detour(chain)).tree
+  found = @assemble(routes.detour_version, :detour(chain))
+  proof routes.detour_reaches_target(
+    @table.shape, @best_of, @route_to, step, found.trace.subtrees, found.trace.root,
+  )
+  found.tree
 }
 
 // How much more `runner_up` costs than `best`, without building either. The gap between two costs
 // may not fit in an Int.
 pub fn Solutions.margin(self) -> i128? {
+  claim if result is some(margin) { margin > 0 }
+
+  // Every solution ties for best, or else costs at least the margin more.
+  claim every plan: Plan {
+    if @table.shape.is_solved_by(hypergraph.goal, plan) {
+      cost = @table.shape.plan_cost(plan)
+      @best_cost() is some(lowest)
+        and (cost == lowest or (result is some(margin) and lowest + margin <= cost))
+    }
+  } by {
+    step = routes.runner_up_step(@table.shape, @best_of, @route_to)
+    routes.no_plan_is_between(@table.shape, @best_of, @route_to, step, hypergraph.goal, plan)
+  }
+
   @extra_cost_of(try routes.runner_up_step(@table.shape, @best_of, @route_to))
 }
 

@@ -5,7 +5,7 @@
 // can solve everything else in the cheapest way. So it pays the slack along that chain, and the
 // cheapest chain is a shortest path.
 
-part proofs/routes
+part proofs/routes, proofs/runner_up
 
 import ./cheapest { Cheapest }
 import ./derivation { Derivation, Subtree }
@@ -122,9 +122,36 @@ pub fn is_better(route: Route, known: Route?) -> Bool {
 // The cheapest solution through it is a runner-up. Any solution that costs more than the best has a
 // topmost step with slack. That step's extra cost is just its slack, which the solution pays.
 pub fn runner_up_step(shape: Hypergraph, best_of: [Cheapest?], routes: [Route?]) -> Step? {
+  spec is_ready = cheapest.is_optimal(shape, best_of)
+  claim if is_ready { is_runner_up_step(shape, best_of, routes, result) }
+
   var lowest: i128 = 0, chosen: Step? = none
   for problem in 0..shape.problem_count() {
+    invariant if is_ready and chosen is some(step) {
+      costs_extra(shape, best_of, routes, step)
+        and lowest == extra_through(shape, best_of, routes, step)
+    }
+
+    invariant every done: Step {
+      if is_ready and done.problem < problem and costs_extra(shape, best_of, routes, done) {
+        chosen is not none and lowest <= extra_through(shape, best_of, routes, done)
+      }
+    }
+
     for alternative in shape.first_alternative(problem)..shape.alternatives_end(problem) {
+      invariant if is_ready and chosen is some(step) {
+        costs_extra(shape, best_of, routes, step)
+          and lowest == extra_through(shape, best_of, routes, step)
+      }
+
+      invariant every done: Step {
+        is_done =
+          done.problem < problem or (done.problem == problem and done.alternative < alternative)
+        if is_ready and is_done and costs_extra(shape, best_of, routes, done) {
+          chosen is not none and lowest <= extra_through(shape, best_of, routes, done)
+        }
+      }
+
       step = Step { problem, alternative }
       extra = through(shape, best_of, routes, step)?.extra_cost else continue
       if extra > 0 and (chosen is none or extra < lowest) {
@@ -165,6 +192,26 @@ pub spec fn takes(shape: Hypergraph, problem: Int, plan: Plan, step: Step) -> Bo
   needs = shape.need_list(plan.alternative)
   (problem == step.problem and plan.alternative == step.alternative)
     or any at, part in plan.parts { at < needs.size and takes(shape, needs[at], part, step) }
+}
+
+// The step costs extra, and no other that does costs less. It's none only if no step does.
+pub spec fn is_runner_up_step(
+  shape: Hypergraph,
+  best_of: [Cheapest?],
+  routes: [Route?],
+  chosen: Step?,
+) -> Bool {
+  (if chosen is some(step) { costs_extra(shape, best_of, routes, step) }) and every other: Step {
+    if costs_extra(shape, best_of, routes, other) {
+      chosen is some(step)
+        and extra_through(shape, best_of, routes, step)
+          <= extra_through(shape, best_of, routes, other)
+    }
+  }
+}
+
+spec fn costs_extra(shape: Hypergraph, best_of: [Cheapest?], routes: [Route?], step: Step) -> Bool {
+  can_take(shape, best_of, routes, step) and extra_through(shape, best_of, routes, step) > 0
 }
 
 // How a detour solves a subproblem: by the target itself, or by the next step toward it.

@@ -1,0 +1,59 @@
+// The proofs that the runner-up's step has the right extra cost.
+
+part of routes
+
+// Whether a solution that costs this much more than the best ties with it, or else costs at least
+// as much extra as the chosen step.
+pub spec fn is_tie_or_beyond(
+  shape: Hypergraph,
+  best_of: [Cheapest?],
+  routes: [Route?],
+  chosen: Step?,
+  excess: Int,
+) -> Bool {
+  excess == 0 or (chosen is some(step) and extra_through(shape, best_of, routes, step) <= excess)
+}
+
+// By induction on the plan: its first step costs extra, or else all its needs are free to reach.
+pub proof fn no_plan_is_between(
+  shape: Hypergraph,
+  best_of: [Cheapest?],
+  routes: [Route?],
+  chosen: Step?,
+  problem: Size,
+  plan: Plan,
+) {
+  require cheapest.is_optimal(shape, best_of), are_shortest(shape, best_of, routes)
+  require is_runner_up_step(shape, best_of, routes, chosen), shape.is_solved_by(problem, plan)
+  require problem == hypergraph.goal
+    or (has_route(routes, problem) and extra_at(routes, problem) == 0)
+  claim best_of[problem] is some(best)
+    and is_tie_or_beyond(shape, best_of, routes, chosen, shape.plan_cost(plan) - best.cost)
+
+  needs = shape.need_list(plan.alternative)
+  lows = needs.map(need => cheapest.cost_at(best_of, need))
+  costs = plan.parts.map(part => shape.plan_cost(part))
+  cheapest.no_plan_is_cheaper(shape, best_of, problem, plan)
+  prove every at in 0..needs.size {
+    needs[at] < best_of.size and best_of[needs[at]] is not none and lows[at] <= costs[at]
+  } by {
+    cheapest.no_plan_is_cheaper(shape, best_of, needs[at], plan.parts[at])
+  }
+
+  first = Step { problem, alternative: plan.alternative }
+  prove can_take(shape, best_of, routes, first) and is_no_shortcut(shape, best_of, routes, first)
+  excess = shape.plan_cost(plan) - cheapest.cost_at(best_of, problem)
+  prove excess == extra_through(shape, best_of, routes, first) + costs.sum() - lows.sum()
+  prove lows.sum() <= costs.sum()
+  if not costs_extra(shape, best_of, routes, first) {
+    prove extra_through(shape, best_of, routes, first) == 0
+    prove every at in 0..needs.size {
+      is_tie_or_beyond(shape, best_of, routes, chosen, costs[at] - lows[at])
+    } by {
+      no_plan_is_between(shape, best_of, routes, chosen, needs[at], plan.parts[at])
+    }
+
+    prove every at in 0..needs.size { costs[at] - lows[at] <= excess }
+    prove costs == lows or is_tie_or_beyond(shape, best_of, routes, chosen, excess)
+  }
+}
