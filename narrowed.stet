@@ -74,6 +74,26 @@ pub fn Narrowed.runner_up(self) -> Tree<Problem, Label>? fails CostOverflow {
 
 // How much more `runner_up` costs than the narrowed best, without building either.
 pub fn Narrowed.margin(self) -> i128? {
+  spec costs = @table.shape.costs
+  claim if result is some(margin) { margin > 0 }
+
+  // Every solution that's left ties for best, or else costs at least the margin more.
+  claim every outline: Outline {
+    if @table.allows(@demands, outline) {
+      cost = outline.cost(costs)
+      @best_cost() is some(lowest)
+        and (cost == lowest or (result is some(margin) and lowest + margin <= cost))
+    }
+  } by {
+    step = routes.runner_up_step(@refined.shape, @best_of, @route_to)
+    if @refined.has_solution(outline) {
+      routes.no_outline_is_between(
+        @refined.shape, @refined.origins, costs, @best_of, @route_to, step, hypergraph.goal,
+        outline,
+      )
+    }
+  }
+
   @extra_cost_of(try routes.runner_up_step(@refined.shape, @best_of, @route_to))
 }
 

@@ -43,6 +43,7 @@ pub type Narrowed<Problem: Key + Copy + Owned + Shown, Label: Key + Copy + Owned
   }
   claim @refined.is_sound(@table.shape.costs)
   claim cheapest.is_optimal(@refined.shape, @best_of)
+  claim routes.are_shortest(@refined.shape, @best_of, @route_to)
 
 // Whether this is one of the user's solutions, and meets these demands.
 spec fn Table.allows(self, demands: [Demand], outline: Outline) -> Bool {

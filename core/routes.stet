@@ -10,6 +10,7 @@ part proofs/routes, proofs/runner_up
 import ./cheapest { Cheapest }
 import ./derivation { Derivation, Subtree }
 import ./hypergraph { Hypergraph, Plan }
+import ./outline as outlines { Outline }
 
 // An alternative, and the subproblem that it belongs to.
 pub data Step { problem: Size, alternative: Size }

@@ -41,7 +41,7 @@ pub proof fn none_is_cheaper(
   }
 }
 
-proof fn needs_are_no_cheaper(
+pub proof fn needs_are_no_cheaper(
   shape: Hypergraph,
   origins: [Size?],
   costs: [Int],

@@ -14,6 +14,11 @@ pub spec fn is_tie_or_beyond(
   excess == 0 or (chosen is some(step) and extra_through(shape, best_of, routes, step) <= excess)
 }
 
+// Whether it costs nothing extra to insist on this subproblem.
+spec fn is_free(routes: [Route?], problem: Int) -> Bool {
+  has_route(routes, problem) and extra_at(routes, problem) == 0
+}
+
 // By induction on the plan: its first step costs extra, or else all its needs are free to reach.
 pub proof fn no_plan_is_between(
   shape: Hypergraph,
@@ -25,8 +30,7 @@ pub proof fn no_plan_is_between(
 ) {
   require cheapest.is_optimal(shape, best_of), are_shortest(shape, best_of, routes)
   require is_runner_up_step(shape, best_of, routes, chosen), shape.is_solved_by(problem, plan)
-  require problem == hypergraph.goal
-    or (has_route(routes, problem) and extra_at(routes, problem) == 0)
+  require problem == hypergraph.goal or is_free(routes, problem)
   claim best_of[problem] is some(best)
     and is_tie_or_beyond(shape, best_of, routes, chosen, shape.plan_cost(plan) - best.cost)
 
@@ -55,5 +59,86 @@ pub proof fn no_plan_is_between(
 
     prove every at in 0..needs.size { costs[at] - lows[at] <= excess }
     prove costs == lows or is_tie_or_beyond(shape, best_of, routes, chosen, excess)
+  }
+}
+
+// The same of an outline, which is what a narrowed table's solutions are.
+pub proof fn no_outline_is_between(
+  shape: Hypergraph,
+  origins: [Size?],
+  costs: [Int],
+  best_of: [Cheapest?],
+  routes: [Route?],
+  chosen: Step?,
+  problem: Size,
+  outline: Outline,
+) {
+  require cheapest.is_optimal(shape, best_of), are_shortest(shape, best_of, routes)
+  require is_runner_up_step(shape, best_of, routes, chosen),
+    outlines.has_costs(shape, origins, costs)
+  require outline.solves(shape, origins, problem)
+  require problem == hypergraph.goal or is_free(routes, problem)
+  claim best_of[problem] is some(best)
+    and is_tie_or_beyond(shape, best_of, routes, chosen, outline.cost(costs) - best.cost)
+
+  outlines.none_is_cheaper(shape, origins, costs, best_of, problem, outline)
+  excess = outline.cost(costs) - cheapest.cost_at(best_of, problem)
+  if outline is :joined(_, left, right) {
+    prove every alternative in 0..origins.size {
+      if shape.offers(problem, alternative) and outline.starts_with(shape, origins, alternative) {
+        is_tie_or_beyond(shape, best_of, routes, chosen, excess)
+      }
+    } by {
+      needs = shape.need_list(alternative)
+      first = Step { problem, alternative }
+      outlines.needs_are_no_cheaper(shape, origins, costs, best_of, needs, outline)
+      prove can_take(shape, best_of, routes, first)
+        and is_no_shortcut(shape, best_of, routes, first)
+      if not costs_extra(shape, best_of, routes, first) {
+        prove extra_through(shape, best_of, routes, first) == 0
+        needs_are_not_between(shape, origins, costs, best_of, routes, chosen, needs, outline)
+      }
+    }
+  }
+}
+
+proof fn needs_are_not_between(
+  shape: Hypergraph,
+  origins: [Size?],
+  costs: [Int],
+  best_of: [Cheapest?],
+  routes: [Route?],
+  chosen: Step?,
+  needs: [Size],
+  outline: Outline,
+) {
+  lowest = needs.sum(need => cheapest.cost_at(best_of, need))
+
+  require cheapest.is_optimal(shape, best_of), are_shortest(shape, best_of, routes)
+  require is_runner_up_step(shape, best_of, routes, chosen),
+    outlines.has_costs(shape, origins, costs)
+  require outline is :joined(_, left, right)
+    and outlines.meet_needs(left, right, shape, origins, needs)
+  require every need in needs { is_free(routes, need) }
+
+  claim outline is :joined(_, left, right)
+    and is_tie_or_beyond(
+      shape,
+      best_of,
+      routes,
+      chosen,
+      left.cost(costs) + right.cost(costs) - lowest,
+    )
+
+  if outline is :joined(_, left, right) and needs.last() is some(last) {
+    no_outline_is_between(shape, origins, costs, best_of, routes, chosen, last, right)
+    if needs.size == 2 {
+      no_outline_is_between(shape, origins, costs, best_of, routes, chosen, needs[0], left)
+    }
+
+    if needs.size > 2 {
+      earlier = needs[..needs.size - 1]
+      needs_are_not_between(shape, origins, costs, best_of, routes, chosen, earlier, left)
+    }
   }
 }
