@@ -75,7 +75,17 @@ pub fn Narrowed.runner_up(self) -> Tree<Problem, Label>? fails CostOverflow {
 // How much more `runner_up` costs than the narrowed best, without building either.
 pub fn Narrowed.margin(self) -> i128? {
   spec costs = @table.shape.costs
-  claim if result is some(margin) { margin > 0 }
+  claim if result is some(margin) {
+    margin > 0 and @best_cost() is some(lowest) and any outline: Outline {
+      @table.allows(@demands, outline) and outline.cost(costs) == lowest + margin
+    }
+  } by {
+    if routes.runner_up_step(@refined.shape, @best_of, @route_to) is some(step) {
+      routes.extra_is_attained(
+        @refined.shape, @refined.origins, costs, @best_of, @route_to, @refined.bottom_up, step,
+      )
+    }
+  }
 
   // Every solution that's left ties for best, or else costs at least the margin more.
   claim every outline: Outline {

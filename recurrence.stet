@@ -275,7 +275,18 @@ pub fn Solutions.runner_up(self) -> Tree<Problem, Label>? fails CostOverflow {
 // How much more `runner_up` costs than `best`, without building either. The gap between two costs
 // may not fit in an Int.
 pub fn Solutions.margin(self) -> i128? {
-  claim if result is some(margin) { margin > 0 }
+  // Some solution has that cost, even if `runner_up` can't build it.
+  claim if result is some(margin) {
+    margin > 0 and @best_cost() is some(lowest) and any outline: Outline {
+      @table.allows([], outline) and outline.cost(@table.shape.costs) == lowest + margin
+    }
+  } by {
+    shape = @table.shape
+    if routes.runner_up_step(shape, @best_of, @route_to) is some(step) {
+      origins = refinement.own_origins(shape)
+      routes.extra_is_attained(shape, origins, shape.costs, @best_of, @route_to, @bottom_up, step)
+    }
+  }
 
   // Every solution ties for best, or else costs at least the margin more.
   claim every plan: Plan {

@@ -119,48 +119,68 @@ pub proof fn best_is_attained(
       best_is_attained(shape, origins, costs, best_of, order, need)
     }
 
-    needs_are_attained(shape, origins, costs, best_of, needs)
-    prove every left: Outline {
-      every right: Outline {
-        whole = Outline.joined(origins[best.alternative], left, right)
-        if meet_needs(left, right, shape, origins, needs)
-            and left.cost(costs) + right.cost(costs)
-              == needs.sum(need => cheapest.cost_at(best_of, need)) {
-          whole.solves(shape, origins, problem) and whole.cost(costs) == best.cost
-        }
+    lows = needs.map(need => cheapest.cost_at(best_of, need))
+    alternative_is_attained(shape, origins, costs, problem, best.alternative, lows)
+  }
+}
+
+// An alternative and a solution of each of its needs make a solution. `parts` are their costs.
+pub proof fn alternative_is_attained(
+  shape: Hypergraph,
+  origins: [Size?],
+  costs: [Int],
+  problem: Size,
+  alternative: Size,
+  parts: [Int],
+) {
+  needs = shape.need_list(alternative)
+
+  require has_costs(shape, origins, costs), shape.offers(problem, alternative)
+  require parts.size == needs.size
+  require every at, need in needs { is_attained(shape, origins, costs, need, parts[at]) }
+
+  claim is_attained(shape, origins, costs, problem, shape.own_cost(alternative) + parts.sum())
+
+  needs_are_attained(shape, origins, costs, needs, parts)
+  prove every left: Outline {
+    every right: Outline {
+      whole = Outline.joined(origins[alternative], left, right)
+      if meet_needs(left, right, shape, origins, needs)
+          and left.cost(costs) + right.cost(costs) == parts.sum() {
+        whole.solves(shape, origins, problem)
+          and whole.cost(costs) == shape.own_cost(alternative) + parts.sum()
       }
     }
   }
 }
 
-// And this one on the number of needs.
+// By induction on the number of needs.
 proof fn needs_are_attained(
   shape: Hypergraph,
   origins: [Size?],
   costs: [Int],
-  best_of: [Cheapest?],
   needs: [Size],
+  parts: [Int],
 ) {
-  total = needs.sum(need => cheapest.cost_at(best_of, need))
+  total = parts.sum()
 
-  require every need in needs {
-    is_attained(shape, origins, costs, need, cheapest.cost_at(best_of, need))
-  }
-
+  require parts.size == needs.size
+  require every at, need in needs { is_attained(shape, origins, costs, need, parts[at]) }
   decreases needs.size
 
   claim are_attained(shape, origins, costs, needs, total)
 
   if needs.last() is some(last) {
     earlier = needs[..needs.size - 1]
-    needs_are_attained(shape, origins, costs, best_of, earlier)
+    last_part = parts[earlier.size]
+    needs_are_attained(shape, origins, costs, earlier, parts[..earlier.size])
     prove every first: Outline {
       every second: Outline {
         every right: Outline {
           if meet_needs(first, second, shape, origins, earlier)
-              and first.cost(costs) + second.cost(costs) == total - cheapest.cost_at(best_of, last)
+              and first.cost(costs) + second.cost(costs) == total - last_part
               and right.solves(shape, origins, last)
-              and right.cost(costs) == cheapest.cost_at(best_of, last) {
+              and right.cost(costs) == last_part {
             are_attained(shape, origins, costs, needs, total)
           }
         }

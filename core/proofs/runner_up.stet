@@ -142,3 +142,83 @@ proof fn needs_are_not_between(
     }
   }
 }
+
+// Some solution of the goal costs just this step's extra cost more than the best.
+pub proof fn extra_is_attained(
+  shape: Hypergraph,
+  origins: [Size?],
+  costs: [Int],
+  best_of: [Cheapest?],
+  routes: [Route?],
+  order: [u32],
+  step: Step,
+) {
+  require cheapest.is_optimal(shape, best_of), are_shortest(shape, best_of, routes)
+  require outlines.has_costs(shape, origins, costs), shape.is_bottom_up(order)
+  require can_take(shape, best_of, routes, step)
+  claim best_of[hypergraph.goal] is not none
+  claim outlines.is_attained(
+    shape,
+    origins,
+    costs,
+    hypergraph.goal,
+    cheapest.cost_at(best_of, hypergraph.goal) + extra_through(shape, best_of, routes, step),
+  )
+
+  needs = shape.need_list(step.alternative)
+  lows = needs.map(need => cheapest.cost_at(best_of, need))
+  prove every at, need in needs { outlines.is_attained(shape, origins, costs, need, lows[at]) } by {
+    outlines.best_is_attained(shape, origins, costs, best_of, order, need)
+  }
+
+  outlines.alternative_is_attained(shape, origins, costs, step.problem, step.alternative, lows)
+  total = cheapest.exact_total(shape, best_of, step.alternative)
+  route_is_attained(shape, origins, costs, best_of, routes, order, step.problem, total)
+}
+
+// A subproblem's route makes any of its solutions into one of the goal. By induction on the order.
+proof fn route_is_attained(
+  shape: Hypergraph,
+  origins: [Size?],
+  costs: [Int],
+  best_of: [Cheapest?],
+  routes: [Route?],
+  order: [u32],
+  problem: Size,
+  cost: Int,
+) {
+  excess = extra_at(routes, problem) + cost - cheapest.cost_at(best_of, problem)
+
+  require cheapest.is_optimal(shape, best_of), are_shortest(shape, best_of, routes)
+  require outlines.has_costs(shape, origins, costs), shape.is_bottom_up(order)
+  require has_route(routes, problem), outlines.is_attained(shape, origins, costs, problem, cost)
+  decreases order.size - hypergraph.place(order, problem)
+
+  claim best_of[hypergraph.goal] is not none
+  claim outlines.is_attained(
+    shape,
+    origins,
+    costs,
+    hypergraph.goal,
+    cheapest.cost_at(best_of, hypergraph.goal) + excess,
+  )
+
+  if routes[problem]?.last_step is some(step) {
+    needs = shape.need_list(step.alternative)
+    prove can_take(shape, best_of, routes, step) and needs.has(problem)
+    if needs.find(problem) is some(position) {
+      lows = needs.map(need => cheapest.cost_at(best_of, need))
+      parts = lows.with_item_at(position, cost)
+      prove every at, need in needs {
+        outlines.is_attained(shape, origins, costs, need, parts[at])
+      } by {
+        outlines.best_is_attained(shape, origins, costs, best_of, order, need)
+      }
+
+      outlines.alternative_is_attained(shape, origins, costs, step.problem, step.alternative, parts)
+      total = shape.own_cost(step.alternative) + parts.sum()
+      prove total == cheapest.exact_total(shape, best_of, step.alternative) + cost - lows[position]
+      route_is_attained(shape, origins, costs, best_of, routes, order, step.problem, total)
+    }
+  }
+}
