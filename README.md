@@ -19,6 +19,8 @@ fn main() {
   Console.print("{solutions.count()} ways")  // 9 ways
   if solutions.best() is some(best) { Console.print("{best}") }  // pay 3(pay 3(done))
   Console.print("{solutions.top(3).map(tree => tree.cost())}")  // [2, 3, 3]
+  if solutions.margin() is some(margin) { Console.print("wins by {margin}") }  // wins by 1
+  if solutions.runner_up() is some(second) { Console.print("{second.cost()} coins") }  // 3 coins
 
   if solutions.best_through(6, "pay 4") is some(tree) {
     Console.print(tree.labels().join(", "))  // pay 4, pay 1, pay 1, done
@@ -40,7 +42,7 @@ To pass a closure, name the two types: `recurrence.solve<Int, Text>(6, (amount, 
 |-|-|
 | `Loop` | A subproblem depends on itself. It reads "the recurrence depends on itself: 2 -> 3 -> 4 -> 2". |
 | `RepeatedLabel` | Two alternatives of one subproblem have the same label. |
-| `CostOverflow` | A subproblem's best cost doesn't fit in an Int. `ranked`, `top` and `best_through` also fail with it if the cost of their tree, or of a subtree, doesn't fit. |
+| `CostOverflow` | A subproblem's best cost doesn't fit in an Int. `ranked`, `top`, `runner_up` and `best_through` also fail with it if the cost of their tree, or of a subtree, doesn't fit. |
 
 ## Asking about it
 | `Solutions` | Returns |
@@ -48,6 +50,8 @@ To pass a closure, name the two types: `recurrence.solve<Int, Text>(6, (amount, 
 | `best()`, `best_cost()` | The cheapest tree or its cost, or none if there's no solution |
 | `count()`, `count_best()` | How many solutions there are, or how many tie for best, as an exact `big.Nat` |
 | `ranked()`, `top(k)` | An iterator over all the trees, cheapest first and worked out on demand, or a list of the first k |
+| `runner_up()` | The cheapest tree that costs strictly more than the best, or none if there's no solution or they all tie. If several have that cost, it's the same one each time. |
+| `margin()` | How much more that tree costs than the best, as an i128, without building it. It's none in the same cases. |
 | `best_through(problem, label)` | The cheapest tree that makes that choice, or none if no solution does |
 | `extra_cost(problem, label)` | How much more that tree costs than the best, as an i128 |
 | `choices(problem)` | Each of a subproblem's alternatives, with its extra cost |
@@ -86,7 +90,7 @@ A `Condition { test, least, most }` says how many times a solution may make the 
 A test is any value of yours, such as a label, a range of projects, or a variant if you have several kinds. The second argument of `narrow` runs it on a subproblem and a label, and may be a closure.
 
 The result is a `Narrowed`, which has all the methods of `Solutions`, including `narrow`, and gives the same type of `Tree`.
-- Extra costs are measured from the narrowed best. `problems` and `choices` stay whole, with no extra cost for an alternative that no remaining solution chooses.
+- The margin and extra costs are measured from the narrowed best. `problems` and `choices` stay whole, with no extra cost for an alternative that no remaining solution chooses.
 - `evaluate` never weighs such an alternative, and may weigh the others many times. It needs values that can be copied.
 - If the best tree meets the conditions, it's still the best. Other ties fall in a fixed but unspecified order, and an empty list changes nothing.
 - If nothing meets the conditions, the count is 0 and there's no best.
@@ -111,40 +115,44 @@ test/projects.stet chooses among 100 projects, with 710,016 subproblems. `solve`
 ## Size and speed
 Nothing recurses, so depth is no problem. `solve` takes time and memory in proportion to the table, and each tree roughly in proportion to its distinct subtrees. The `graph` package, which orders the table, numbers subproblems and needs in 32 bits. An exact count can be astronomically long where a recurrence branches at every level, so count those by a modulus.
 
+`margin` and `runner_up` each take one pass over the table, however many solutions tie, and `runner_up` then builds its tree.
+
 Two uses cost more than the table's size suggests:
 - `count`, `count_best` and `evaluate` keep a subproblem's value until everything that needs it is done. A goal that may start anywhere needs every subproblem, so it keeps them all. On a chain of 200,000 with two ways at each link, that takes `count` from under 0.1 GB to 2.4 GB, and twice the length takes four times as much. Count those by a modulus too.
 - `extra_cost` and `best_through` look through the subproblem's labels one by one. To ask about all of them, use `choices`.
 
 test/large.stet gave these times on one core. A hand-written loop that finds only the best cost is about 100 times faster than `solve`.
 
-| Recurrence | Subproblems | Alternatives | `solve` | `count` | `top` |
-|-|-:|-:|-:|-:|-:|
-| Edit distance, 1,000 by 1,000 | 1 million | 3 million | 0.5 s | 0.3 s | 0.4 s for 1,000 |
-| A chain of 299 matrices | 45,000 | 4.5 million | 0.5 s | 0.5 s | 0.1 s for 1,000 |
-| A path a million deep | 1 million | 2 million | 0.1 s | 0.1 s | 1 s and 1 GB for 3 |
+| Recurrence | Subproblems | Alternatives | `solve` | `count` | `margin` | `top` |
+|-|-:|-:|-:|-:|-:|-:|
+| Edit distance, 1,000 by 1,000 | 1 million | 3 million | 0.5 s | 0.3 s | 0.02 s | 0.4 s for 1,000 |
+| A chain of 299 matrices | 45,000 | 4.5 million | 0.5 s | 0.5 s | 0.04 s | 0.1 s for 1,000 |
+| A path a million deep | 1 million | 2 million | 0.1 s | 0.1 s | 0.01 s | 1 s and 1 GB for 3 |
 
 ## What's proved
 `solve` copies your recurrence into a table, and a *solution* here is a solution of that table.
 - The search starts at your goal, and never asks for a subproblem to be expanded twice.
 - A table with a loop is never accepted, and nor is one in which a subproblem has two alternatives with the same label.
 - In every tree and subtree, the cost is its alternative's own cost plus the costs of its children.
-- Each tree from `best`, `ranked`, `top` and `best_through` is a solution. All the way down, it has the table's subproblems, labels and costs, and a child for each need.
+- Each tree from `best`, `ranked`, `top`, `runner_up` and `best_through` is a solution. All the way down, it has the table's subproblems, labels and costs, and a child for each need.
 - No solution is cheaper than `best_cost`, and `best` costs exactly that. Both are none just when there's no solution.
 - No two trees of one ranking, or of one call of `top`, have the same tree of labels, and none is cheaper than one before it.
 - The ranking skips nothing. No solution that it has yet to give is cheaper than one that it has given, and it only ends when it has given them all. `top(k)` gives the k cheapest, or all of them if there are fewer.
+- `runner_up` costs exactly `margin` more than the best. The margin is above 0, some solution has that cost, and no solution's cost lies between it and the best. Both are none just when no solution costs more than the best.
 - `best_through` makes its choice, and no solution that makes it is cheaper. It costs exactly `extra_cost` more than the best, and is none just when no solution makes the choice.
 - `choices` has all of a subproblem's alternatives and no others, each with its own cost and its `extra_cost`.
 
 `narrow` runs your tests, and builds a second table from their answers.
 - That table has exactly those of your solutions that meet every condition, however many times it has been narrowed: none that breaks one, none missing and none twice.
 - The narrowed `best_cost` is the cost of one of them, and none is cheaper. It's none just when no solution is left.
+- The narrowed `margin` is above 0. One of them costs exactly that much more than the narrowed best, and none lies between. It's none just when none of them costs more than that best.
 - The check of the bounds refuses just the lists that have a bad one, and names the first.
 
 ### Where the proofs stop
 - They're about the calls that return. They don't show that a call ends, that it doesn't panic, or that it fails only when it should.
 - They can't see the calls of your function. So it's only tested that each expansion calls it just once, and that the table holds what it gave.
 - In the same way, it's only tested that a condition marks the choices that your test says it does.
-- The narrowed table is searched by the same code as the first, but its trees, counts and extra costs are only tested.
+- The narrowed table is searched by the same code as the first, but its trees, including the runner-up, and its counts and extra costs are only tested.
 - Where `best_through` fails with `CostOverflow`, `extra_cost` is only proved not to be too high.
 - They assume the claims of std and of the `graph` package, which orders the table.
 - Those of generic code are checked for a few subproblem and label types, such as Int and the demo's.
@@ -153,9 +161,9 @@ test/large.stet gave these times on one core. A hand-written loop that finds onl
 Before a loop is shown, each of its links is looked up in the table, and `solve` would panic rather than show a false one. That check is proved, and so is that the `Loop` names the subproblems that were checked. The search that finds the loop isn't.
 
 ## What's only tested
-- These are compared with a list of every solution, on small random recurrences: that `solve` accepts them, that the table holds just the alternatives and costs that you gave, that the ranking starts with `best`, that `top` gives its start, that `best_through` is `best` where that makes the choice, the counts, the order of `choices`, `walk`, when two trees are equal, and what `evaluate` returns and weighs.
-- So are recurrences with costs at the ends of an Int's range. Each best cost, count, rank and extra cost is exact, and `CostOverflow` only comes from a cost that really doesn't fit.
+- These are compared with a list of every solution, on small random recurrences: that `solve` accepts them, that the table holds just the alternatives and costs that you gave, that the ranking starts with `best`, that `top` gives its start, that `best_through` is `best` where that makes the choice, that `runner_up` gives the same tree again, the counts, the order of `choices`, `walk`, when two trees are equal, and what `evaluate` returns and weighs.
+- So are recurrences with costs at the ends of an Int's range. Each best cost, count, rank, margin and extra cost is exact, and `CostOverflow` only comes from a cost that really doesn't fit.
 - Wider recurrences, with too many solutions to list, are compared with a tally of their solutions by cost.
-- Random conditions, given at once or in turns, are compared with a filtered list of every solution, with ordinary and with extreme costs. That covers `best`, the ranking, `best_through`, the counts, the extra costs, `choices`, `evaluate`, that the best tree is kept, and that `CostOverflow` names a subtree that doesn't fit in a solution that's left. On wider recurrences, the narrowed count is compared with a tally.
+- Random conditions, given at once or in turns, are compared with a filtered list of every solution, with ordinary and with extreme costs. That covers `best`, the ranking, `runner_up`, `margin`, `best_through`, the counts, the extra costs, `choices`, `evaluate`, that the best tree is kept, and that `CostOverflow` names a subtree that doesn't fit in a solution that's left. On wider recurrences, the narrowed count is compared with a tally.
 - On random recurrences, just the reachable subproblems are expanded, once each, and `solve` fails with `Loop` exactly when there is one.
-- Examples cover ties, the failure for a repeated label, a tree's text and `labels`, that `evaluate` frees its values as it goes, trees with 2^100 leaves and recurrences a million deep. For narrowing, they cover bounds up to the largest Int, a depth of 100,000 and an alternative with 50,000 needs. The two examples above are run in a program that imports the package.
+- Examples cover ties, the failure for a repeated label, a tree's text and `labels`, that `evaluate` frees its values as it goes, trees with 2^100 leaves, a runner-up behind 2^200 ties and recurrences a million deep. For narrowing, they cover bounds up to the largest Int, a depth of 100,000 and an alternative with 50,000 needs. The two examples above are run in a program that imports the package.
