@@ -133,18 +133,7 @@ pub fn runner_up_step(shape: Hypergraph, best_of: [Cheapest?], routes: [Route?])
         and lowest == extra_through(shape, best_of, routes, step)
     }
 
-    invariant every done: Step {
-      if is_ready and done.problem < problem and costs_extra(shape, best_of, routes, done) {
-        chosen is not none and lowest <= extra_through(shape, best_of, routes, done)
-      }
-    }
-
     for alternative in shape.first_alternative(problem)..shape.alternatives_end(problem) {
-      invariant if is_ready and chosen is some(step) {
-        costs_extra(shape, best_of, routes, step)
-          and lowest == extra_through(shape, best_of, routes, step)
-      }
-
       invariant every done: Step {
         is_done =
           done.problem < problem or (done.problem == problem and done.alternative < alternative)

@@ -40,15 +40,11 @@ pub proof fn no_plan_is_between(
   cheapest.no_plan_is_cheaper(shape, best_of, problem, plan)
   prove every at in 0..needs.size {
     needs[at] < best_of.size and best_of[needs[at]] is not none and lows[at] <= costs[at]
-  } by {
-    cheapest.no_plan_is_cheaper(shape, best_of, needs[at], plan.parts[at])
   }
 
   first = Step { problem, alternative: plan.alternative }
-  prove can_take(shape, best_of, routes, first) and is_no_shortcut(shape, best_of, routes, first)
   excess = shape.plan_cost(plan) - cheapest.cost_at(best_of, problem)
   prove excess == extra_through(shape, best_of, routes, first) + costs.sum() - lows.sum()
-  prove lows.sum() <= costs.sum()
   if not costs_extra(shape, best_of, routes, first) {
     prove extra_through(shape, best_of, routes, first) == 0
     prove every at in 0..needs.size {
@@ -58,7 +54,6 @@ pub proof fn no_plan_is_between(
     }
 
     prove every at in 0..needs.size { costs[at] - lows[at] <= excess }
-    prove costs == lows or is_tie_or_beyond(shape, best_of, routes, chosen, excess)
   }
 }
 
@@ -92,10 +87,7 @@ pub proof fn no_outline_is_between(
       needs = shape.need_list(alternative)
       first = Step { problem, alternative }
       outlines.needs_are_no_cheaper(shape, origins, costs, best_of, needs, outline)
-      prove can_take(shape, best_of, routes, first)
-        and is_no_shortcut(shape, best_of, routes, first)
       if not costs_extra(shape, best_of, routes, first) {
-        prove extra_through(shape, best_of, routes, first) == 0
         needs_are_not_between(shape, origins, costs, best_of, routes, chosen, needs, outline)
       }
     }
@@ -205,7 +197,6 @@ proof fn route_is_attained(
 
   if routes[problem]?.last_step is some(step) {
     needs = shape.need_list(step.alternative)
-    prove can_take(shape, best_of, routes, step) and needs.has(problem)
     if needs.find(problem) is some(position) {
       lows = needs.map(need => cheapest.cost_at(best_of, need))
       parts = lows.with_item_at(position, cost)
