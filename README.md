@@ -130,7 +130,7 @@ test/large.stet gave these times on one core. A hand-written loop that finds onl
 | A path a million deep | 1 million | 2 million | 0.1 s | 0.1 s | 0.01 s | 1 s and 1 GB for 3 |
 
 ## What's proved
-`solve` copies your recurrence into a table, and a *solution* here is a solution of that table.
+`solve` copies your recurrence into a table, and a *solution* here is a solution of that table. These are proved of `solve` and its `Solutions`, before any narrowing:
 - The search starts at your goal, and never asks for a subproblem to be expanded twice.
 - A table with a loop is never accepted, and nor is one in which a subproblem has two alternatives with the same label.
 - In every tree and subtree, the cost is its alternative's own cost plus the costs of its children.
@@ -138,24 +138,24 @@ test/large.stet gave these times on one core. A hand-written loop that finds onl
 - No solution is cheaper than `best_cost`, and `best` costs exactly that. Both are none just when there's no solution.
 - No two trees of one ranking, or of one call of `top`, have the same tree of labels, and none is cheaper than one before it.
 - The ranking skips nothing. No solution that it has yet to give is cheaper than one that it has given, and it only ends when it has given them all. `top(k)` gives the k cheapest, or all of them if there are fewer.
-- `runner_up` costs exactly `margin` more than the best. The margin is above 0, some solution has that cost, and no solution's cost lies between it and the best. Both are none just when no solution costs more than the best.
+- `margin` is the gap between the best cost and the next higher cost that a solution has, and `runner_up` costs exactly that much more than the best. Both are none just when no solution costs more than the best.
 - `best_through` makes its choice, and no solution that makes it is cheaper. It costs exactly `extra_cost` more than the best, and is none just when no solution makes the choice.
 - `choices` has all of a subproblem's alternatives and no others, each with its own cost and its `extra_cost`.
 
-`narrow` runs your tests, and builds a second table from their answers.
-- That table has exactly those of your solutions that meet every condition, however many times it has been narrowed: none that breaks one, none missing and none twice.
-- The narrowed `best_cost` is the cost of one of them, and none is cheaper. It's none just when no solution is left.
-- The narrowed `margin` is above 0. One of them costs exactly that much more than the narrowed best, and none lies between. It's none just when none of them costs more than that best.
-- The check of the bounds refuses just the lists that have a bad one, and names the first.
+`narrow` runs your tests, and builds a second table from their answers. Less is proved of a `Narrowed`:
+- Its table has exactly those of your solutions that meet every condition, however many times it has been narrowed: none that breaks one, none missing and none twice.
+- Its `best_cost` is the lowest cost among the solutions that are left. It's none just when no solution is left.
+- Its `margin` is the gap between that cost and the next higher one among them. It's none just when they have no higher cost.
+- The check for `InvalidBounds` refuses a list just when a condition has bad bounds, and names the first such condition. That `narrow` runs this check is only tested.
 
 ### Where the proofs stop
 - They're about the calls that return. They don't show that a call ends, that it doesn't panic, or that it fails only when it should.
-- They can't see the calls of your function. So it's only tested that each expansion calls it just once, and that the table holds what it gave.
-- In the same way, it's only tested that a condition marks the choices that your test says it does.
-- The narrowed table is searched by the same code as the first, but its trees, including the runner-up, and its counts and extra costs are only tested.
+- They can't see the calls of your own functions. So it's only tested that each expansion calls your function just once, that the table holds what it gave, and that a condition marks the choices that your test says it does.
+- `count`, `count_best` and `evaluate` are only tested, with or without narrowing.
+- After narrowing, `best`, `ranked`, `top`, `runner_up`, `best_through`, `extra_cost` and `choices` are only tested. So it isn't proved that a tree you're given meets your conditions.
 - Where `best_through` fails with `CostOverflow`, `extra_cost` is only proved not to be too high.
-- They assume the claims of std and of the `graph` package, which orders the table.
-- Those of generic code are checked for a few subproblem and label types, such as Int and the demo's.
+- They rely on what Stet's standard library claims, and on the `graph` package, which orders the table.
+- They're checked for a few types of subproblem and label, such as Int and the demo's, and not for every type.
 
 ## What's checked at run time
 Before a loop is shown, each of its links is looked up in the table, and `solve` would panic rather than show a false one. That check is proved, and so is that the `Loop` names the subproblems that were checked. The search that finds the loop isn't.
