@@ -1,0 +1,68 @@
+// Narrowing where some of the solutions that are left cost too much for an Int.
+
+import recurrence { Condition, CostOverflow, Solutions, forbid, insist }
+
+const highest = Int.max_value()
+
+fn is_labeled(wanted: Text, _problem: Int, label: Text) -> Bool { label == wanted }
+
+// Three steps, each with a taxi as the last resort.
+fn trip(has_bus: Bool = false) -> Solutions<Int, Text> {
+  recurrence.solve<Int, Text>(3, (step, edit ways) => {
+    if step == 0 { return ways.add("done", 0) }
+    ways.add("walk", 1, [step - 1])
+    ways.add("taxi", highest, [step - 1])
+    if has_bus { ways.add("bus", 2, [step - 1]) }
+  })
+}
+
+test "a limit on a last resort keeps the best, and the dearer solutions too" {
+  (most, count) = each((1, 4), (2, 7))
+  narrowed = trip().narrow([Condition { test: "taxi", most }], is_labeled)
+  expect "{narrowed.count()}" == "{count}" and narrowed.best_cost() == 3
+  expect "{try narrowed.best()}" == "walk(walk(walk(done)))"
+  expect narrowed.margin() == i128(highest - 1)
+  expect narrowed.extra_cost(3, "taxi") == i128(highest - 1)
+  expect narrowed.runner_up() fails CostOverflow { .. }
+  expect narrowed.best_through(3, "taxi") fails CostOverflow { problem: "3" }
+
+  var ranking = narrowed.ranked()
+  expect ranking.next() == narrowed.best()
+  expect ranking.next() fails CostOverflow { .. }
+}
+
+test "insisting on a last resort is refused, since the cheapest that's left doesn't fit" {
+  expect trip().narrow([insist("taxi")], is_labeled) fails CostOverflow { .. }
+}
+
+test "a last resort isn't refused when the best changes to another that fits" {
+  conditions = [forbid("walk"), Condition { test: "taxi", most: 1 }]
+  narrowed = trip(has_bus: true).narrow(conditions, (wanted, step, label) => {
+    label == wanted and (label != "walk" or step == 3)
+  })
+
+  expect "{narrowed.count()}" == "12" and narrowed.best_cost() == 4 and narrowed.margin() == 1
+  expect "{try narrowed.best()}" == "bus(walk(walk(done)))"
+}
+
+// The goal may stay, or go to a tree with 2^top leaves.
+fn stay_or_go(top: Int) -> Solutions<Int, Text> {
+  recurrence.solve<Int, Text>(-1, (level, edit ways) => match level {
+    -1 => {
+      ways.add("stay", 0)
+      ways.add("go", 0, [top])
+    }
+    0 => {
+      ways.add("a", 0)
+      ways.add("b", 1)
+    }
+    else => ways.add("split", 0, [level - 1, level - 1])
+  })
+}
+
+test "a margin of 2^70 is exact, but a cost of 2^200 is refused" {
+  narrowed = stay_or_go(70).narrow([forbid("a")], is_labeled)
+  expect "{narrowed.count()}" == "2" and "{try narrowed.best()}" == "stay"
+  expect narrowed.margin() == i128(1) << 70
+  expect stay_or_go(200).narrow([forbid("a")], is_labeled) fails CostOverflow { .. }
+}
