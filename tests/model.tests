@@ -42,6 +42,16 @@ pub fn extreme(seed: u32) -> Model {
   model
 }
 
+// Like `layered`, but where there are several ways, the last has the highest cost that there is.
+pub fn with_last_resorts(seed: u32) -> Model {
+  var model = layered(seed)
+  for edit ways in model.ways {
+    if ways.size > 1 { ways[ways.size - 1].cost = Int.max_value() }
+  }
+
+  model
+}
+
 fn Model.rough_count(self, problem: Int) -> F64 {
   @ways[problem].sum(way => {
     var product = 1.0

@@ -116,7 +116,8 @@ fn expect_ranking(sample: Model, narrowed: Narrowed<Int, Int>, left: List<Soluti
   expect ranking.next() is none and narrowed.top(left.size + 1).size == left.size
 }
 
-// Narrowing may only be refused for a subtree that doesn't fit, in a solution that's left.
+// Narrowing may only be refused for a subtree that doesn't fit, in a cheapest solution that's left,
+// and never if the best before it is left.
 fn checked(
   sample: Model,
   rules: [Rule],
@@ -124,15 +125,16 @@ fn checked(
   narrow: fn() -> Narrowed<Int, Int> fails CostOverflow | InvalidBounds,
 ) -> Narrowed<Int, Int>? {
   left = sample.solutions().filter(one => meets(one, rules))
+  is_best_left = best_before is some(best) and meets(sample.checked(best), rules)
   narrowed = narrow() catch CostOverflow(e) {
-    expect left.any(one => sample.overflows(one).has(e.problem))
+    lowest = left.map(one => one.cost).min()
+    expect left.any(one => lowest == one.cost and sample.overflows(one).has(e.problem))
+    expect not is_best_left
     return none
   }
 
   expect_answers(sample, narrowed, left)
-  if best_before is some(best) and meets(sample.checked(best), rules) {
-    expect narrowed.best() == best
-  }
+  if is_best_left { expect narrowed.best() == best_before }
 
   narrowed
 }
@@ -161,6 +163,10 @@ test "narrowing, at once or in turns, leaves the solutions that meet the conditi
 
 test "with extreme costs, narrowing is exact or names a cost that really doesn't fit" (seed: u32) {
   expect_narrowing(model.extreme(seed), seed)
+}
+
+test "a last resort is only refused if a cheapest solution that's left uses it" (seed: u32) {
+  expect_narrowing(model.with_last_resorts(seed), seed)
 }
 
 test "an empty list changes no answer, not even the order of ties" (seed: u32) {
