@@ -1,7 +1,7 @@
 # Notes
 
 ## Open questions about the spec
-- **Is the margin an Int, "like any cost"?** It's an i128, like an extra cost. The gap between two costs may not fit in an Int even where both of them do, and this way the margin is always exact and never fails.
+None.
 
 ## Rules that must always hold
 1. No subproblem is expanded twice, and only those that the goal can reach are expanded at all.
@@ -14,16 +14,18 @@
 8. A narrowed recurrence has exactly those of my solutions that meet every condition: none that breaks one, none missing and none twice. The other rules hold among those solutions.
 9. The runner-up is one of my solutions and costs more than the best, and no solution's cost lies between the two.
 10. The runner-up costs exactly the margin more than the best. Both are none just when there's no solution, or every solution ties for best.
+11. A last resort that no cheapest solution uses doesn't make narrowing fail, within README.md's limit.
 
 ## Other rules
 - Where a subproblem's alternatives tie, `best` uses the one that was added first. The ranking starts with that tree, and later ties come in a fixed but unspecified order.
 - `best_through` makes its choice at least once, and not everywhere that the subproblem occurs. If `best` makes the choice already, it returns that tree.
 - An unknown subproblem or label isn't an error. No solution goes through it, so the answer is none, or an empty list of choices.
-- A loop or an overflowing best cost is refused wherever the goal can reach it, even if no solution could use that part.
+- `solve` refuses a loop or an overflowing best cost wherever the goal can reach it, even if no solution could use that part.
 - If there are several loops, one is shown, and it may not be the shortest.
 - An alternative whose total is too high for an Int just loses to a cheaper one.
 - A ranking that has failed with `CostOverflow` fails again if it's asked again. It doesn't skip that solution.
 - If the cost of the runner-up or of one of its subtrees doesn't fit in an Int, it's refused, even if another solution of that cost would fit. The margin is still given.
-- Narrowing solves a subproblem once for each combination of counts that it has to tell apart. It refuses a best cost that overflows for any of them that a remaining solution uses, even if the narrowed best doesn't.
+- If the narrowed best has a subtree that doesn't fit in an Int, narrowing is refused, even if another solution of that cost would fit.
+- Narrowing solves a subproblem once for each combination of counts that it has to tell apart. The limit of a million times the largest Int is on the best cost of each of those that a remaining solution uses.
 - All bounds are checked before any test runs, and the first bad condition is the one that's named.
 - A condition's test is asked once about each alternative of the original, even one that no solution chooses or that an earlier condition has ruled out.

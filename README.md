@@ -93,12 +93,13 @@ The result is a `Narrowed`, which has all the methods of `Solutions`, including 
 - The margin and extra costs are measured from the narrowed best. `problems` and `choices` stay whole, with no extra cost for an alternative that no remaining solution chooses.
 - `evaluate` never weighs such an alternative, and may weigh the others many times. It needs values that can be copied.
 - If the best tree meets the conditions, it's still the best. Other ties fall in a fixed but unspecified order, and an empty list changes nothing.
+- A dearer solution stays even if its cost doesn't fit in an Int. It's counted, its margin and extra costs are exact, and its tree is only refused when you ask for it.
 - If nothing meets the conditions, the count is 0 and there's no best.
 
 | `narrow` fails with | When |
 |-|-|
 | `InvalidBounds` | A condition has a negative bound, or a least above its most. It gives that condition's position, from 0. |
-| `CostOverflow` | The best that's left for a subproblem, at some count of marked choices, doesn't fit in an Int. |
+| `CostOverflow` | The cost of the best tree that's left, or of one of its subtrees, doesn't fit in an Int. It may also fail if a subtree of any solution that's left costs more than a million times the largest Int. |
 | Your own failure | Your test fails. |
 
 ### Which conditions are expensive
@@ -164,6 +165,6 @@ Before a loop is shown, each of its links is looked up in the table, and `solve`
 - These are compared with a list of every solution, on small random recurrences: that `solve` accepts them, that the table holds just the alternatives and costs that you gave, that the ranking starts with `best`, that `top` gives its start, that `best_through` is `best` where that makes the choice, that `runner_up` gives the same tree again, the counts, the order of `choices`, `walk`, when two trees are equal, and what `evaluate` returns and weighs.
 - So are recurrences with costs at the ends of an Int's range. Each best cost, count, rank, margin and extra cost is exact, and `CostOverflow` only comes from a cost that really doesn't fit.
 - Wider recurrences, with too many solutions to list, are compared with a tally of their solutions by cost.
-- Random conditions, given at once or in turns, are compared with a filtered list of every solution, with ordinary and with extreme costs. That covers `best`, the ranking, `runner_up`, `margin`, `best_through`, the counts, the extra costs, `choices`, `evaluate`, that the best tree is kept, and that `CostOverflow` names a subtree that doesn't fit in a solution that's left. On wider recurrences, the narrowed count is compared with a tally.
+- Random conditions, given at once or in turns, are compared with a filtered list of every solution, with ordinary costs, extreme ones and last resorts. That covers `best`, the ranking, `runner_up`, `margin`, `best_through`, the counts, the extra costs, `choices`, `evaluate`, that the best tree is kept, and that `narrow` only fails with `CostOverflow` for a cheapest solution that's left, and never if the best before it is left. On wider recurrences, the narrowed count is compared with a tally.
 - On random recurrences, just the reachable subproblems are expanded, once each, and `solve` fails with `Loop` exactly when there is one.
-- Examples cover ties, the failure for a repeated label, a tree's text and `labels`, that `evaluate` frees its values as it goes, trees with 2^100 leaves, a runner-up behind 2^200 ties and recurrences a million deep. For narrowing, they cover bounds up to the largest Int, a depth of 100,000 and an alternative with 50,000 needs. The two examples above are run in a program that imports the package.
+- Examples cover ties, the failure for a repeated label, a tree's text and `labels`, that `evaluate` frees its values as it goes, trees with 2^100 leaves, a runner-up behind 2^200 ties and recurrences a million deep. For narrowing, they cover bounds up to the largest Int, the limit of a million times that on a subtree's cost, a depth of 100,000 and an alternative with 50,000 needs. The two examples above are run in a program that imports the package.

@@ -32,7 +32,7 @@ pub fn Narrowed.best_cost(self) -> Int? {
 // The cheapest solution that's left. If the best before narrowing is left, it's that one.
 pub fn Narrowed.best(self) -> Tree<Problem, Label>? {
   if @best_cost() is none { return none }
-  @assemble(0, :cheapest) catch _ { panic("narrow has checked that every cheapest cost fits") }
+  @assemble(0, :cheapest) catch _ { panic("narrow has checked that the best tree's costs fit") }
 }
 
 // The `limit` cheapest solutions, or all of them if there are fewer, in the order of `ranked`.

@@ -79,7 +79,11 @@ pub fn solve<Problem: Key + Copy + Owned + Shown, Label: Key + Copy + Owned + Sh
 
   table = discover(goal, expand)
   bottom_up = table.bottom_up_order()
-  best_of = cheapest.find_all(table.shape, bottom_up, _ => true) catch e {
+  best_of = cheapest.find_all(
+    table.shape,
+    bottom_up,
+    (_, cost) => Int.of(cost) is not none,
+  ) catch e {
     fail CostOverflow { problem: table.name_of(e.problem) }
   }
 

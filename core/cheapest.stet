@@ -7,20 +7,23 @@ import ./hypergraph { Hypergraph, Plan }
 // The cost of a subproblem's cheapest solution, and the alternative that it starts with.
 pub data Cheapest { cost: i128, alternative: Size }
 
-// The cost of this subproblem's cheapest solution doesn't fit in an Int.
+// The cost of this subproblem's cheapest solution isn't in the range that was asked for.
 pub data OutOfRange { problem: Size }
 
 // Returns an entry for each subproblem, which is none if it has no solution. A tie goes to the
 // alternative that was added first.
 //
-// A subproblem that isn't the user's only adds up some of an alternative's needs. Its cost needn't
-// fit in an Int, since the rest may bring the total back.
-pub fn find_all(shape: Hypergraph, bottom_up: [u32], is_users: fn(Size) -> Bool) -> List<Cheapest?>
-    fails OutOfRange {
+// `is_in_range` is given each subproblem and its cost. Costs can double at every level, so it has
+// to refuse them well before their sums outgrow an i128.
+pub fn find_all(
+  shape: Hypergraph,
+  bottom_up: [u32],
+  is_in_range: fn(Size, i128) -> Bool,
+) -> List<Cheapest?> fails OutOfRange {
   claim if succeeds and shape.is_bottom_up(bottom_up) { is_optimal(shape, result) }
   claim if succeeds {
     every problem, entry in result {
-      if entry is some(best) { Int.of(best.cost) is not none or not is_users(problem) }
+      if entry is some(best) { is_in_range(problem, best.cost) }
     }
   }
 
@@ -33,9 +36,7 @@ pub fn find_all(shape: Hypergraph, bottom_up: [u32], is_users: fn(Size) -> Bool)
     }
 
     entry = choose(shape, cheapest, problem)
-    if entry is some(best) and Int.of(best.cost) is none and is_users(problem) {
-      fail OutOfRange { problem }
-    }
+    if entry is some(best) and not is_in_range(problem, best.cost) { fail OutOfRange { problem } }
 
     cheapest[problem] = entry
   }
@@ -71,8 +72,8 @@ fn choose(shape: Hypergraph, cheapest: [Cheapest?], problem: Size) -> Cheapest? 
 }
 
 // The cost of the cheapest solution that starts with this alternative, or none if it needs a
-// subproblem that has no solution. An i128 holds any sum of Ints that fit in memory, so an
-// alternative that's too costly for an Int just loses.
+// subproblem that has no solution. The sum is an i128, so an alternative that's too costly for an
+// Int just loses.
 pub fn total_of(shape: Hypergraph, cheapest: [Cheapest?], alternative: Size) -> i128? {
   claim (result is not none) == is_usable(shape, cheapest, alternative)
   claim if result is some(sum) { sum == exact_total(shape, cheapest, alternative) }

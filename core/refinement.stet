@@ -110,6 +110,18 @@ pub fn Refinement.first_origin(self, node: Size) -> Size? {
 
 pub fn Refinement.is_helper(self, node: Size) -> Bool { @first_origin(node) is none }
 
+// The node of a subtree of the best tree whose cost doesn't fit in an Int, or none if they all fit.
+pub fn Refinement.overflow_in_best(self, best_of: [Cheapest?], route_to: [Route?]) -> Size? {
+  for node in @bottom_up {
+    best = best_of[node] else continue
+    if Int.of(best.cost) is none and route_to[node]?.is_in_best == true and not @is_helper(node) {
+      return node
+    }
+  }
+
+  none
+}
+
 // For each of the user's alternatives, the step with the best route of those that stand for it.
 pub fn Refinement.best_steps(
   self,

@@ -229,7 +229,7 @@ test "a cost is refused if it doesn't fit, but not if only the sum of the first 
     == Int.max_value() - 1
 }
 
-test "a cost that doesn't fit is only refused if a solution that's left has it" {
+test "a cost that doesn't fit is only refused if the best that's left has it" {
   original = recurrence.solve<Int, Text>(0, (n, edit ways) => match n {
     0 => {
       ways.add("stay", 0)
@@ -242,6 +242,11 @@ test "a cost that doesn't fit is only refused if a solution that's left has it" 
     else => ways.add("end", Int.max_value())
   })
 
-  expect original.narrow([forbid("cheap")], is_labeled) fails CostOverflow { problem: "1" }
+  expect original.narrow([forbid("cheap"), insist("go")], is_labeled) fails CostOverflow {
+    problem: "1",
+  }
+
+  narrowed = original.narrow([forbid("cheap")], is_labeled)
+  expect narrowed.best_cost() == 0 and narrowed.runner_up() fails CostOverflow { problem: "1" }
   expect costs(original.narrow([forbid("cheap"), forbid("go")], is_labeled)) == [0]
 }

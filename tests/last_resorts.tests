@@ -66,3 +66,40 @@ test "a margin of 2^70 is exact, but a cost of 2^200 is refused" {
   expect narrowed.margin() == i128(1) << 70
   expect stay_or_go(200).narrow([forbid("a")], is_labeled) fails CostOverflow { .. }
 }
+
+// Once "free" is forbidden, going costs a million times the highest cost, and `fee` more.
+fn million_taxis(fee: Int) -> Solutions<Int, Text> {
+  recurrence.solve<Int, Text>(0, (n, edit ways) => match n {
+    0 => {
+      ways.add("stay", 0)
+      ways.add("go", 0, [1])
+    }
+    // The last need is a refund, so the sum of those before it is past the limit.
+    1 => ways.add("all", fee, List.filled(1000, 2) + [3, 4])
+    2 => ways.add("some", 0, List.filled(1000, 3))
+    3 => {
+      ways.add("free", 0)
+      ways.add("taxi", highest)
+    }
+    else => ways.add("refund", -highest)
+  })
+}
+
+test "a subtree may cost a million times the highest cost, and no more" {
+  narrowed = million_taxis(0).narrow([forbid("free")], is_labeled)
+  expect narrowed.best_cost() == 0 and narrowed.margin() == i128(highest) * 1_000_000
+  expect million_taxis(1).narrow([forbid("free")], is_labeled) fails CostOverflow { problem: "1" }
+}
+
+test "a subtree of the best that doesn't fit is refused, though a refund makes the whole fit" {
+  original = recurrence.solve<Int, Text>(0, (n, edit ways) => match n {
+    0 => ways.add("refund", -highest, [1])
+    1 => ways.add("twice", 0, [2, 2])
+    else => {
+      ways.add("free", 0)
+      ways.add("taxi", highest)
+    }
+  })
+
+  expect original.narrow([forbid("free")], is_labeled) fails CostOverflow { problem: "1" }
+}
