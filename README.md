@@ -114,13 +114,11 @@ Bounds are applied from the smallest up. To apply a strict one first, narrow by 
 test/projects.stet chooses among 100 projects, with 710,016 subproblems. `solve` takes 0.4 s, forbidding ten projects 0.3 s, and that together with ten insisted on and at most three of another twenty 2.6 s.
 
 ## Size and speed
-Nothing recurses, so depth is no problem. `solve` takes time and memory in proportion to the table, and each tree roughly in proportion to its distinct subtrees. The `graph` package, which orders the table, numbers subproblems and needs in 32 bits. An exact count can be astronomically long where a recurrence branches at every level, so count those by a modulus.
+Nothing recurses, so depth is no problem. `solve` takes time and memory in proportion to the table, and each tree roughly in proportion to its distinct subtrees. The `graph` package, which orders the table, numbers subproblems and needs in 32 bits.
 
 `margin` and `runner_up` each take one pass over the table, however many solutions tie, and `runner_up` then builds its tree.
 
-Two uses cost more than the table's size suggests:
-- `count`, `count_best` and `evaluate` keep a subproblem's value until everything that needs it is done. A goal that may start anywhere needs every subproblem, so it keeps them all. On a chain of 200,000 with two ways at each link, that takes `count` from under 0.1 GB to 2.4 GB, and twice the length takes four times as much. Count those by a modulus too.
-- `extra_cost` and `best_through` look through the subproblem's labels one by one. To ask about all of them, use `choices`.
+`extra_cost` and `best_through` look through the subproblem's labels one by one. To ask about all of them, use `choices`.
 
 test/large.stet gave these times on one core. A hand-written loop that finds only the best cost is about 100 times faster than `solve`.
 
@@ -129,6 +127,17 @@ test/large.stet gave these times on one core. A hand-written loop that finds onl
 | Edit distance, 1,000 by 1,000 | 1 million | 3 million | 0.5 s | 0.3 s | 0.02 s | 0.4 s for 1,000 |
 | A chain of 299 matrices | 45,000 | 4.5 million | 0.5 s | 0.5 s | 0.04 s | 0.1 s for 1,000 |
 | A path a million deep | 1 million | 2 million | 0.1 s | 0.1 s | 0.01 s | 1 s and 1 GB for 3 |
+
+### The memory of counts and sums of products
+`count`, `count_best` and `evaluate` keep a subproblem's value until everything that needs it is done. They choose an order that holds few values at once, with or without narrowing. So a recurrence that goes stage by stage holds only a few stages, however you order its alternatives. Solving and counting 400,000 steps with a coupon that can be used once takes 0.2 GB.
+
+These shapes still need much more than their table, if their values are large:
+- **One subproblem needs very many.** A goal that may start anywhere needs every subproblem, so it keeps them all. On a chain of 200,000 with two ways at each link, that takes `count` from under 0.1 GB to 2.6 GB, and twice the length takes four times as much.
+- **Values are needed again much later,** as when one chain draws on another in the opposite direction. At 200,000 links, that takes 2.6 GB too.
+- **Several chains draw on a common one, and are out of step** whether you count from the goal or from the base cases. A lean order may exist and not be found, so there the order of your alternatives can still matter.
+- **A value is huge by itself.** An exact count can be astronomically long where a recurrence branches at every level.
+
+Count those by a modulus.
 
 ## What's proved
 `solve` copies your recurrence into a table, and a *solution* here is a solution of that table. These are proved of `solve` and its `Solutions`, before any narrowing:
@@ -166,5 +175,6 @@ Before a loop is shown, each of its links is looked up in the table, and `solve`
 - So are recurrences with costs at the ends of an Int's range. Each best cost, count, rank, margin and extra cost is exact, and `CostOverflow` only comes from a cost that really doesn't fit.
 - Wider recurrences, with too many solutions to list, are compared with a tally of their solutions by cost.
 - Random conditions, given at once or in turns, are compared with a filtered list of every solution, with ordinary costs, extreme ones and last resorts. That covers `best`, the ranking, `runner_up`, `margin`, `best_through`, the counts, the extra costs, `choices`, `evaluate`, that the best tree is kept, and that `narrow` only fails with `CostOverflow` for a cheapest solution that's left, and never if the best before it is left. On wider recurrences, the narrowed count is compared with a tally.
+- On random recurrences that run in a few lanes, with their alternatives shuffled, `evaluate` holds a number of values that doesn't depend on their length, narrowed or not. test/coupon.stet measures the memory of the counts.
 - On random recurrences, just the reachable subproblems are expanded, once each, and `solve` fails with `Loop` exactly when there is one.
 - Examples cover ties, the failure for a repeated label, a tree's text and `labels`, that `evaluate` frees its values as it goes, trees with 2^100 leaves, a runner-up behind 2^200 ties and recurrences a million deep. For narrowing, they cover bounds up to the largest Int, the limit of a million times that on a subtree's cost, a depth of 100,000 and an alternative with 50,000 needs. The two examples above are run in a program that imports the package.

@@ -3,6 +3,7 @@
 import big { Nat }
 import ./hypergraph { Hypergraph }
 import ./routes { Step }
+import ./schedule { Schedule }
 
 // Returns the sum, over the solutions that take only included steps, of the product of their steps'
 // weights, or none if there are no such solutions. Every subproblem that an included step needs has
@@ -18,15 +19,15 @@ pub fn evaluate<Value: Owned, E>(
   times: fn(take Value, Value) -> Value fails E,
   plus: fn(take Value, Value) -> Value fails E,
 ) -> Value? fails E {
-  var uses_left = count_uses(shape, is_included)
+  plan = Schedule.of(shape, bottom_up, is_included)
+  var uses_left = take plan.uses
   var values = List<Value?>.filled_by(shape.problem_count(), _ => none)
-  for problem in bottom_up {
+  for problem in plan.order {
     var sum: Value? = none
     for alternative in shape.first_alternative(problem)..shape.alternatives_end(problem) {
-      step = Step { problem, alternative }
-      if not is_included(step) { continue }
+      if not plan.is_included[alternative] { continue }
 
-      var product = weigh(step)
+      var product = weigh(Step { problem, alternative })
       for need in shape.needs_of(alternative) {
         value = values[need] else panic("a need is evaluated before its uses")
         product = times(product, value)
@@ -53,17 +54,4 @@ pub fn count(shape: Hypergraph, bottom_up: [u32], is_included: fn(Step) -> Bool)
     (a, b) => a.mul(b),
     (a, b) => a.add(b),
   ) else Nat.zero()
-}
-
-// How many times each subproblem is needed by an included step.
-fn count_uses(shape: Hypergraph, is_included: fn(Step) -> Bool) -> List<Int> {
-  var uses = List.filled(shape.problem_count(), 0)
-  for problem in 0..shape.problem_count() {
-    for alternative in shape.first_alternative(problem)..shape.alternatives_end(problem) {
-      if not is_included(Step { problem, alternative }) { continue }
-      for need in shape.needs_of(alternative) { uses[need] += 1 }
-    }
-  }
-
-  uses
 }

@@ -135,12 +135,11 @@ test "a recurrence that splits in halves holds one value for each level" {
   expect most_held(solutions) <= 12 and most_held_within(solutions, 0) <= 12
 }
 
-// Neither following the longer chain first nor going stage by stage suits this one.
-test "a short chain that draws on the far end of a long one holds few values if it's added first" {
+test "a short chain that draws on the far end of a long one holds few values" {
+  starts = each([-100, 1000], [1000, -100])
   solutions = recurrence.solve<Int, Int>(0, (n, edit ways) => {
     if n == 0 {
-      ways.add(1, 0, [-100])
-      ways.add(2, 0, [1000])
+      for start in starts { ways.add(start, 0, [start]) }
     } else if n.abs() == 1 {
       ways.add(1, 0)
     } else {
