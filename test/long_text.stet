@@ -1,0 +1,50 @@
+// Builds the shortest text of a plan whose goal needs 300,000 items. After forbidding a choice, or
+// a bound that's out of reach, that has to take under a second.
+
+import recurrence { Condition, forbid }
+
+const item_count = 300_000
+const goal = -1
+
+fn word(_item: Int, label: Text, _cost: Int) -> Text { "{label} " }
+
+fn join(take a: Text, b: Text) -> Text {
+  var all = take a
+  all.add(b)
+  all
+}
+
+fn shorter(take a: Text, b: Text) -> Text {
+  if (b.size, b[..]) < (a.size, a[..]) { b } else { a }
+}
+
+// A test is the last of the items whose replacement it marks.
+fn replaces_up_to(last: Int, item: Int, label: Text) -> Bool { label == "replace" and item <= last }
+
+fn check(what: Str, shortest: fn() -> Text?) {
+  start = Clock.monotonic()
+  text = shortest()
+  elapsed = Clock.monotonic() - start
+  Console.print("{what}: {elapsed.ms()} ms")
+  if text != "all " + "keep ".repeat(item_count) { panic("wrong: {what}") }
+  if elapsed >= 1s { panic("too slow: {what}") }
+}
+
+fn main() {
+  solutions = recurrence.solve<Int, Text>(goal, (item, edit ways) => {
+    if item == goal {
+      return ways.add("all", 0, List.filled_by(item_count, at => Int(at)))
+    }
+
+    ways.add("keep", 0)
+    ways.add("replace", 1)
+  })
+
+  check("before narrowing", () => solutions.evaluate(word, join, shorter))
+
+  forbidden = solutions.narrow([forbid(0)], replaces_up_to)
+  check("after forbidding", () => forbidden.evaluate(word, join, shorter))
+
+  bounded = solutions.narrow([Condition { test: item_count, most: item_count }], replaces_up_to)
+  check("after a bound", () => bounded.evaluate(word, join, shorter))
+}
