@@ -107,6 +107,7 @@ Each test is run once on each alternative. Beyond that:
 - **Forbidding is cheap.** Any number of things together take about as long as `solve`.
 - **Each other bound takes a pass over the table,** which is about half a `solve` if the table doesn't grow. That's all that a bound costs if no solution can reach it, or if every solution meets it.
 - **A bound that's within reach splits the table.** A bound of k makes up to k + 1 copies of a subproblem, and up to (k + 1)² of an alternative for each need after its first. So a bound in the thousands is expensive, and most of all where the recurrence branches.
+- **A bound that's within reach can also slow `evaluate` far more than that.** If an alternative has very many needs and your values grow, as text and lists do, the product so far is copied at each need where the count may change. So the time grows with the square of the needs. The shortest text of a plan with 300,000 items takes under 0.1 s before narrowing, and about 0.1 s after forbidding a choice or a bound that's out of reach. With at most one of all the items replaced, it takes a minute and a half.
 - **Conditions that overlap multiply.** A subproblem is only split where marked choices can be made both inside it and outside it. So limits on separate stretches of a sequence are cheap, but insisting on 20 labels that can each occur anywhere makes up to 2^20 copies.
 
 Bounds are applied from the smallest up. To apply a strict one first, narrow by it alone, and then narrow the result.
@@ -176,5 +177,6 @@ Before a loop is shown, each of its links is looked up in the table, and `solve`
 - Wider recurrences, with too many solutions to list, are compared with a tally of their solutions by cost.
 - Random conditions, given at once or in turns, are compared with a filtered list of every solution, with ordinary costs, extreme ones and last resorts. That covers `best`, the ranking, `runner_up`, `margin`, `best_through`, the counts, the extra costs, `choices`, `evaluate`, that the best tree is kept, and that `narrow` only fails with `CostOverflow` for a cheapest solution that's left, and never if the best before it is left. On wider recurrences, the narrowed count is compared with a tally.
 - On random recurrences that run in a few lanes, with their alternatives shuffled, `evaluate` holds a number of values that doesn't depend on their length, narrowed or not. test/coupon.stet measures the memory of the counts.
+- On random recurrences with wide alternatives, forbidding or a bound that's out of reach makes `evaluate` allocate at most four times as much. test/long_text.stet times it on 300,000 needs.
 - On random recurrences, just the reachable subproblems are expanded, once each, and `solve` fails with `Loop` exactly when there is one.
 - Examples cover ties, the failure for a repeated label, a tree's text and `labels`, that `evaluate` frees its values as it goes, trees with 2^100 leaves, a runner-up behind 2^200 ties and recurrences a million deep. For narrowing, they cover bounds up to the largest Int, the limit of a million times that on a subtree's cost, a depth of 100,000 and an alternative with 50,000 needs. The two examples above are run in a program that imports the package.

@@ -160,40 +160,28 @@ pub fn Narrowed.count_best(self) -> Nat {
 // The sum of products that `Solutions.evaluate` describes, over the solutions that are left.
 // `weigh` is only given alternatives that one of those chooses, but may be given them many times.
 //
-// A helper has no weight to start its product with, so it starts with a copy of its first need's
-// value.
+// A helper has no weight to start its product with, so it starts with its first need's value.
+// That's copied if a bound has given it another use.
 pub fn Narrowed.evaluate<Problem: Key + Copy + Owned + Shown, Label: Key + Copy + Owned + Shown, Value: Owned + Copy, E>(
   self,
   weigh: fn(Problem, Label, Int) -> Value fails E,
   times: fn(take Value, Value) -> Value fails E,
   plus: fn(take Value, Value) -> Value fails E,
 ) -> Value? fails E {
-  sum = try evaluation.evaluate<Product<Value>>(
+  owners = @table.shape.owners()
+  evaluation.evaluate<Value>(
     @refined.shape,
     @refined.bottom_up,
     step => @extra_cost_of(step) is not none,
     step => {
-      origin = @refined.origins[step.alternative] else return :empty
-      :of(weigh(@table.problem_of(origin), @table.labels[origin], @table.shape.costs[origin]))
+      origin = try @refined.origins[step.alternative]
+      problem = @table.problems.key_at(owners[origin])
+      some(weigh(problem, @table.labels[origin], @table.shape.costs[origin]))
     },
-    (a, b) => if a is :empty { b } else { :of(times(a.into_value(), b.value())) },
-    (a, b) => :of(plus(a.into_value(), b.value())),
+    value => value,
+    times,
+    plus,
   )
-
-  sum.into_value()
-}
-
-// The user gives no value for a product of nothing, which is a helper's weight.
-type Product<Value: Owned> = empty | of(Value)
-
-fn Product.value(self) -> read Value {
-  :of(value) = self else panic("a helper has needs")
-  value
-}
-
-fn Product.into_value(take self) -> Value {
-  :of(value) = take self else panic("a helper has needs")
-  value
 }
 
 // All of the original's subproblems, even those that no remaining solution has.

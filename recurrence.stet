@@ -419,6 +419,7 @@ pub fn Solutions.evaluate<Problem: Key + Copy + Owned + Shown, Label: Key + Copy
       problem = @table.problems.key_at(step.problem)
       weigh(problem, @table.labels[step.alternative], @table.shape.costs[step.alternative])
     },
+    _ => panic("every alternative has a weight"),
     times,
     plus,
   )

@@ -9,13 +9,18 @@ import ./schedule { Schedule }
 // weights, or none if there are no such solutions. Every subproblem that an included step needs has
 // to have an included step of its own.
 //
+// A step that has needs may have no weight. Its product then starts with its first need's value,
+// which is only duplicated if it's needed again. So a long product can grow in place, even if it's
+// spread over many steps.
+//
 // A value is freed after its last use. Exact counts can have thousands of digits each, so keeping
 // them all would take far more memory than the table does.
 pub fn evaluate<Value: Owned, E>(
   shape: Hypergraph,
   bottom_up: [u32],
   is_included: fn(Step) -> Bool,
-  weigh: fn(Step) -> Value fails E,
+  weigh: fn(Step) -> Value? fails E,
+  duplicate: fn(Value) -> Value,
   times: fn(take Value, Value) -> Value fails E,
   plus: fn(take Value, Value) -> Value fails E,
 ) -> Value? fails E {
@@ -29,13 +34,20 @@ pub fn evaluate<Value: Owned, E>(
 
       var product = weigh(Step { problem, alternative })
       for need in shape.needs_of(alternative) {
-        value = values[need] else panic("a need is evaluated before its uses")
-        product = times(product, value)
         uses_left[need] -= 1
-        if uses_left[need] == 0 { values[need] = none }
+        is_last_use = uses_left[need] == 0
+        if product is none and is_last_use {
+          product = some(values[need].take() else panic("a need is evaluated before its uses"))
+          continue
+        }
+
+        value = values[need] else panic("a need is evaluated before its uses")
+        product = if product.take() is some(start) { times(start, value) } else { duplicate(value) }
+        if is_last_use { values[need] = none }
       }
 
-      sum = if sum.take() is some(earlier) { plus(earlier, product) } else { product }
+      term = product.take() else panic("a step has a weight or a need")
+      sum = if sum.take() is some(earlier) { plus(earlier, term) } else { term }
     }
 
     values[problem] = sum
@@ -50,7 +62,8 @@ pub fn count(shape: Hypergraph, bottom_up: [u32], is_included: fn(Step) -> Bool)
     shape,
     bottom_up,
     is_included,
-    _ => Nat.from_u64(1),
+    step => if shape.needs_of(step.alternative).is_empty() { Nat.from_u64(1) } else { none },
+    count => count,
     (a, b) => a.mul(b),
     (a, b) => a.add(b),
   ) else Nat.zero()

@@ -62,6 +62,13 @@ pub fn Hypergraph.owner_of(self, alternative: Size) -> Size {
   @alternative_starts.partition_point(start => start <= alternative) - 1
 }
 
+// The `owner_of` each alternative, without a search for each.
+pub fn Hypergraph.owners(self) -> List<Size> {
+  var owners = List<Size>()
+  for problem in 0..@problem_count() { owners.grow_to(@alternatives_end(problem), problem) }
+  owners
+}
+
 pub fn Hypergraph.needs_of(self, alternative: Size) -> [Size] {
   claim result == @need_list(alternative)
 
