@@ -38,6 +38,33 @@ test "choices print with numbers as their labels" {
     + `Choice { label: 3, own_cost: 1, extra_cost: none }, `
     + `Choice { label: 4, own_cost: 1, extra_cost: some(0) }]`
 }
+
+// Each label is shown as the tree that chooses only it is.
+fn expect_printed<Label: Key + Copy + Owned + Shown>(label: Label, cost: Int) {
+  solutions = recurrence.solve<Int, Label>(0, (_, edit ways) => ways.add(label, cost))
+  tree = solutions.best() else panic("there's one solution")
+  wanted = "Choice \{ label: {tree}, own_cost: {cost}, extra_cost: some(0) }"
+  expect "{solutions.choices(0)[0]}" == wanted and "{solutions.choices(0)}" == "[{wanted}]"
+}
+
+type Move = stay | say(Text)
+data Route { stops: List<Text>, toll: Int? }
+data Town { name: Text }
+
+Town is Shown {
+  fn text(self) -> Text { "to {@name}" }
+}
+
+test "choices print for any label" (text: Text, letter: Char, move: Move, route: Route, cost: Int) {
+  expect_printed(text, cost)
+  expect_printed(letter, cost)
+  expect_printed(cost < 0, cost)
+  expect_printed((cost, text), cost)
+  expect_printed([cost].list(), cost)
+  expect_printed(move, cost)
+  expect_printed(route, cost)
+  expect_printed(Town { name: text }, cost)
+}
 END
 
 stet test src/main.tests
