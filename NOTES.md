@@ -1,7 +1,7 @@
 # Notes
 
 ## Open questions about the spec
-None.
+- **Should a `Condition` print when its test is text?** In a program that imports the package, it doesn't compile if the test holds text or a list. Giving it its own text, as `Choice` has, would stop it printing when the test is `()` or an optional, which works today. So it's left as it is, and its three fields can be printed one by one.
 
 ## Rules that must always hold
 1. No subproblem is expanded twice, and only those that the goal can reach are expanded at all.

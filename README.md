@@ -58,6 +58,8 @@ To pass a closure, name the two types: `recurrence.solve<Int, Text>(6, (amount, 
 | `problems()` | Every subproblem that the goal reaches |
 | `evaluate(weigh, times, plus)` | A sum of products of your own, such as a count by a modulus or a total probability |
 
+A `Choice` has `label`, `own_cost` and `extra_cost`. It prints with its label as a tree shows it, as in `Choice { label: pay 1, own_cost: 1, extra_cost: some(1) }`.
+
 A `Tree` has `problem()`, `label()`, `own_cost()`, `cost()` and `children()`, and can be compared and shown. `walk()` visits its subtrees, and `labels()` lists their labels. A subtree that occurs many times is stored once, but those two calls and the tree's text spell out every occurrence.
 
 ## Narrowing
@@ -179,4 +181,4 @@ Before a loop is shown, each of its links is looked up in the table, and `solve`
 - On random recurrences that run in a few lanes, with their alternatives shuffled, `evaluate` holds a number of values that doesn't depend on their length, narrowed or not. test/coupon.stet measures the memory of the counts.
 - On random recurrences with wide alternatives, forbidding or a bound that's out of reach makes `evaluate` allocate at most four times as much. test/long_text.stet times it on 300,000 needs.
 - On random recurrences, just the reachable subproblems are expanded, once each, and `solve` fails with `Loop` exactly when there is one.
-- Examples cover ties, the failure for a repeated label, a tree's text and `labels`, that `evaluate` frees its values as it goes, trees with 2^100 leaves, a runner-up behind 2^200 ties and recurrences a million deep. For narrowing, they cover bounds up to the largest Int, the limit of a million times that on a subtree's cost, a depth of 100,000 and an alternative with 50,000 needs. The two examples above are run in a program that imports the package.
+- Examples cover ties, the failure for a repeated label, a tree's text and `labels`, that `evaluate` frees its values as it goes, trees with 2^100 leaves, a runner-up behind 2^200 ties and recurrences a million deep. For narrowing, they cover bounds up to the largest Int, the limit of a million times that on a subtree's cost, a depth of 100,000 and an alternative with 50,000 needs. The two examples above are run in a program that imports the package, and so is the printing of choices with many kinds of label.
