@@ -108,13 +108,26 @@ The result is a `Narrowed`, which has all the methods of `Solutions`, including 
 Each test is run once on each alternative. Beyond that:
 - **Forbidding is cheap.** Any number of things together take about as long as `solve`.
 - **Each other bound takes a pass over the table,** which is about half a `solve` if the table doesn't grow. That's all that a bound costs if no solution can reach it, or if every solution meets it.
-- **A bound that's within reach splits the table.** A bound of k makes up to k + 1 copies of a subproblem, and up to (k + 1)² of an alternative for each need after its first. So a bound in the thousands is expensive, and most of all where the recurrence branches.
+- **A bound that's within reach splits the table.** A bound of k makes up to k + 1 copies of a subproblem, and up to (k + 1)² of an alternative for each need after its first. So on a large table even a bound of 10 can take a gigabyte, as the next section shows.
 - **A bound that's within reach can also slow `evaluate` far more than that.** If an alternative has very many needs and your values grow, as text and lists do, the product so far is copied at each need where the count may change. So the time grows with the square of the needs. The shortest text of a plan with 300,000 items takes under 0.1 s before narrowing, and about 0.1 s after forbidding a choice or a bound that's out of reach. With at most one of all the items replaced, it takes a minute and a half.
 - **Conditions that overlap multiply.** A subproblem is only split where marked choices can be made both inside it and outside it. So limits on separate stretches of a sequence are cheap, but insisting on 20 labels that can each occur anywhere makes up to 2^20 copies.
 
 Bounds are applied from the smallest up. To apply a strict one first, narrow by it alone, and then narrow the result.
 
 test/projects.stet chooses among 100 projects, with 710,016 subproblems. `solve` takes 0.4 s, forbidding ten projects 0.3 s, and that together with ten insisted on and at most three of another twenty 2.6 s.
+
+### How much memory a bound takes
+**Allow about 100 bytes for each alternative of your table, times k + 1 for a bound of k that's within reach.** That's roughly k + 1 times the memory of `solve`. It's less where only part of the table can reach the bound.
+
+Aligning two random sequences of 600 letters, from an alphabet of four, has 1.1 million alternatives. Solving it takes about 0.1 GB.
+
+| Replacements | By the rule | Measured peak |
+|-|-:|-:|
+| At most 10 | 1.2 GB | 1.2 GB |
+| At most 30 | 3.4 GB | 3.0 GB |
+| At most 100 | 11 GB | 7.1 GB |
+
+Where bounds overlap, multiply by each one's k + 1. Where alternatives have several needs, count each of those as up to k + 1 alternatives for each need after its first. A chain of 100 matrices has 167,000 alternatives with two needs each, and takes 0.01 GB to solve, 0.4 GB with a bound of 10 and 1.6 GB with a bound of 20. `narrow` has no limit of its own, so try a small bound first.
 
 ## Size and speed
 Nothing recurses, so depth is no problem. `solve` takes time and memory in proportion to the table, and each tree roughly in proportion to its distinct subtrees. The `graph` package, which orders the table, numbers subproblems and needs in 32 bits.
