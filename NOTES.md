@@ -27,6 +27,6 @@
 - If the cost of the runner-up or of one of its subtrees doesn't fit in an Int, it's refused, even if another solution of that cost would fit. The margin is still given.
 - If the narrowed best has a subtree that doesn't fit in an Int, narrowing is refused, even if another solution of that cost would fit.
 - Narrowing solves a subproblem once for each combination of counts that it has to tell apart. The limit of a million times the largest Int is on the best cost of each of those that a remaining solution uses.
-- `evaluate` weighs the subproblems in an unspecified order, each after its needs. So if your functions could fail in several places, any of those failures may be the one that's passed on.
+- `evaluate` weighs the subproblems in an unspecified order. So if your functions could fail in several places, any of those failures may be the one that's passed on.
 - All bounds are checked before any test runs, and the first bad condition is the one that's named.
 - A condition's test is asked once about each alternative of the original, even one that no solution chooses or that an earlier condition has ruled out.

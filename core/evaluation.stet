@@ -18,19 +18,19 @@ import ./schedule { Schedule }
 pub fn evaluate<Value: Owned, E>(
   shape: Hypergraph,
   bottom_up: [u32],
-  is_included: fn(Step) -> Bool,
+  includes: fn(Step) -> Bool,
   weigh: fn(Step) -> Value? fails E,
   duplicate: fn(Value) -> Value,
   times: fn(take Value, Value) -> Value fails E,
   plus: fn(take Value, Value) -> Value fails E,
 ) -> Value? fails E {
-  plan = Schedule.of(shape, bottom_up, is_included)
-  var uses_left = take plan.uses
+  Schedule { is_included, uses, order } = Schedule.of(shape, bottom_up, includes)
+  var uses_left = take uses
   var values = List<Value?>.filled_by(shape.problem_count(), _ => none)
-  for problem in plan.order {
+  for problem in order {
     var sum: Value? = none
     for alternative in shape.first_alternative(problem)..shape.alternatives_end(problem) {
-      if not plan.is_included[alternative] { continue }
+      if not is_included[alternative] { continue }
 
       var product = weigh(Step { problem, alternative })
       for need in shape.needs_of(alternative) {
@@ -57,11 +57,11 @@ pub fn evaluate<Value: Owned, E>(
 }
 
 // How many solutions take only included steps.
-pub fn count(shape: Hypergraph, bottom_up: [u32], is_included: fn(Step) -> Bool) -> Nat {
+pub fn count(shape: Hypergraph, bottom_up: [u32], includes: fn(Step) -> Bool) -> Nat {
   evaluate<Nat>(
     shape,
     bottom_up,
-    is_included,
+    includes,
     step => if shape.needs_of(step.alternative).is_empty() { Nat.from_u64(1) } else { none },
     count => count,
     (a, b) => a.mul(b),
