@@ -2,6 +2,7 @@
 // a bound that's out of reach, that has to take under a second.
 
 import recurrence { Condition, forbid }
+import unix { Process }
 
 const item_count = 300_000
 const goal = -1
@@ -21,13 +22,19 @@ fn shorter(take a: Text, b: Text) -> Text {
 // A test is the last of the items whose replacement it marks.
 fn replaces_up_to(last: Int, item: Int, label: Text) -> Bool { label == "replace" and item <= last }
 
+// Scripts run side by side, so the time on the clock would include waiting for the others.
+fn cpu_ms() -> Int {
+  :ok(user, system, _) = Process.resource_usage() else panic("the CPU time isn't known")
+  (user + system) / 1000
+}
+
 fn check(what: Str, shortest: fn() -> Text?) {
-  start = Clock.monotonic()
+  start = cpu_ms()
   text = shortest()
-  elapsed = Clock.monotonic() - start
-  Console.print("{what}: {elapsed.ms()} ms")
+  elapsed = cpu_ms() - start
+  Console.print("{what}: {elapsed} ms")
   if text != "all " + "keep ".repeat(item_count) { panic("wrong: {what}") }
-  if elapsed >= 1s { panic("too slow: {what}") }
+  if elapsed >= 1000 { panic("too slow: {what}") }
 }
 
 fn main() {
