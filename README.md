@@ -89,7 +89,7 @@ fn main() {
 ```
 A `Condition { test, least, most }` says how many times a solution may make the choices that its test marks, counting every occurrence in the tree. `least` is 0 and there's no `most` unless you give them. `forbid(test)` means never, and `insist(test)` means at least once.
 
-A test is any value of yours, such as a label, a range of projects, or a variant if you have several kinds. The second argument of `narrow` runs it on a subproblem and a label, and may be a closure.
+A test is any value of yours, such as a label, a range of projects, or a variant if you have several kinds. The second argument of `narrow` runs it on a subproblem and a label, and may be a closure. Your program can't print a whole `Condition` whose test holds text or a list, but it can print the three fields.
 
 The result is a `Narrowed`, which has all the methods of `Solutions`, including `narrow`, and gives the same type of `Tree`.
 - The margin and extra costs are measured from the narrowed best. `problems` and `choices` stay whole, with no extra cost for an alternative that no remaining solution chooses.
@@ -133,6 +133,8 @@ Where bounds overlap, multiply by each one's k + 1. Where alternatives have seve
 Nothing recurses, so depth is no problem. `solve` takes time and memory in proportion to the table, and each tree roughly in proportion to its distinct subtrees. The `graph` package, which orders the table, numbers subproblems and needs in 32 bits.
 
 `margin` and `runner_up` each take one pass over the table, however many solutions tie, and `runner_up` then builds its tree.
+
+A loop over `ranked()` keeps memory for every tree that it has passed, even if you keep none of them. Aligning two random sequences of 600 letters takes 0.5 GB by the 10,000th tree, and 5.3 GB by the 100,000th.
 
 `extra_cost` and `best_through` look through the subproblem's labels one by one. To ask about all of them, use `choices`.
 
