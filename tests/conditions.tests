@@ -1,19 +1,7 @@
 // Examples of narrowing.
 
-import recurrence {
-  Alternatives, Condition, CostOverflow, InvalidBounds, Narrowed, Solutions, forbid, insist,
-}
-
-fn pay(amount: Int, edit ways: Alternatives<Int, Text>) {
-  if amount == 0 { ways.add("done", 0) }
-  for coin in [1, 3, 4] {
-    if coin <= amount { ways.add("pay {coin}", 1, [amount - coin]) }
-  }
-}
-
-fn coins() -> Solutions<Int, Text> { recurrence.solve(6, pay) }
-
-fn is_labeled(wanted: Text, _problem: Int, label: Text) -> Bool { label == wanted }
+import recurrence { Condition, CostOverflow, InvalidBounds, Narrowed, Solutions, forbid, insist }
+import ./examples { coins, is_labeled, levels, pay, repeated }
 
 fn costs(narrowed: Narrowed<Int, Text>, limit: Size = 100) -> List<Int> {
   narrowed.top(limit).map(tree => tree.cost())
@@ -91,21 +79,12 @@ test "bad bounds are refused before any test runs, and their condition is named"
 expect "{InvalidBounds { condition: 1, least: 3, most: 2 }}"
   == "condition 1 has invalid bounds: at least 3 and at most 2"
 
-// The goal needs subproblem 1 this many times.
-fn repeated(times: Size) -> Solutions<Int, Text> {
-  recurrence.solve<Int, Text>(0, (n, edit ways) => {
-    if n == 0 { return ways.add("pair", 0, List.filled(times, 1)) }
-    ways.add("a", 1)
-    ways.add("b", 5)
-  })
-}
-
 test "any occurrence of a subproblem may make the choice that's insisted on" {
   narrowed = repeated(2).narrow([insist("b")], is_labeled)
-  expect texts(narrowed) == ["pair(a, b)", "pair(b, a)", "pair(b, b)"]
+  expect texts(narrowed) == ["all(a, b)", "all(b, a)", "all(b, b)"]
   expect costs(narrowed) == [6, 6, 10] and narrowed.extra_cost(1, "a") == 0
 
-  weights = Map<Text, Int>.of_pairs([("pair", 1), ("a", 2), ("b", 3)])
+  weights = Map<Text, Int>.of_pairs([("all", 1), ("a", 2), ("b", 3)])
   expect narrowed.evaluate<Int>((_, label, _) => weights[label], (a, b) => a * b, (a, b) => a + b)
     == 21
 }
@@ -116,17 +95,8 @@ test "a count is shared among 40 needs" {
   expect narrowed.best_cost() == 120 and (try narrowed.best()).children().size == 40
 }
 
-// Every solution has 2^top leaves.
-fn levels(top: Int) -> Solutions<Int, Text> {
-  recurrence.solve<Int, Text>(top, (level, edit ways) => {
-    if level > 0 { return ways.add("split", 0, [level - 1, level - 1]) }
-    ways.add("a", 0)
-    ways.add("b", 1)
-  })
-}
-
 test "marked choices are counted in a tree with 2^100 leaves" {
-  narrowed = levels(100).narrow([insist("split"), Condition { test: "b", most: 1 }], is_labeled)
+  narrowed = levels(100).narrow([insist("pair"), Condition { test: "b", most: 1 }], is_labeled)
   expect "{narrowed.count()}" == "1267650600228229401496703205377"
   expect costs(narrowed, 3) == [0, 1, 1]
 }
@@ -150,11 +120,11 @@ test "a large bound is exact, and is quick if few counts are near it" {
 }
 
 test "a count at or just past the end of an Int's range is exact" {
-  at_most = [Condition { test: "split", most: Int.max_value() }]
+  at_most = [Condition { test: "pair", most: Int.max_value() }]
   expect levels(63).narrow(at_most, is_labeled).best_cost() == 0
   expect levels(64).narrow(at_most, is_labeled).best_cost() is none
 
-  at_least = [Condition { test: "split", least: Int.max_value() }]
+  at_least = [Condition { test: "pair", least: Int.max_value() }]
   expect levels(62).narrow(at_least, is_labeled).best_cost() is none
   expect levels(63).narrow(at_least, is_labeled).best_cost() == 0
 }
@@ -180,15 +150,9 @@ test "an alternative with 50,000 needs is narrowed, and its trees are built" {
 
 // The random recurrences seldom have a tie of this shape.
 test "the best tree stays best, though one with another count ties with it" {
-  original = recurrence.solve<Int, Text>(0, (n, edit ways) => {
-    if n == 0 { return ways.add("pair", 0, [1, 1]) }
-    ways.add("dear", 5)
-    ways.add("plain", 0)
-    ways.add("rival", 0)
-  })
-
+  original = repeated(2, [("dear", 5), ("plain", 0), ("rival", 0)])
   narrowed = original.narrow([Condition { test: "plain", least: 1 }], is_labeled)
-  expect "{try narrowed.best()}" == "pair(plain, plain)" and narrowed.best() == original.best()
+  expect "{try narrowed.best()}" == "all(plain, plain)" and narrowed.best() == original.best()
 }
 
 data Unsure { problem: Int }

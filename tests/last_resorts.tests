@@ -1,10 +1,9 @@
 // Narrowing where some of the solutions that are left cost too much for an Int.
 
 import recurrence { Condition, CostOverflow, Solutions, forbid, insist }
+import ./examples { is_labeled, split }
 
 const highest = Int.max_value()
-
-fn is_labeled(wanted: Text, _problem: Int, label: Text) -> Bool { label == wanted }
 
 // Three steps, each with a taxi as the last resort.
 fn trip(has_bus: Bool = false) -> Solutions<Int, Text> {
@@ -47,16 +46,10 @@ test "a last resort isn't refused when the best changes to another that fits" {
 
 // The goal may stay, or go to a tree with 2^top leaves.
 fn stay_or_go(top: Int) -> Solutions<Int, Text> {
-  recurrence.solve<Int, Text>(-1, (level, edit ways) => match level {
-    -1 => {
-      ways.add("stay", 0)
-      ways.add("go", 0, [top])
-    }
-    0 => {
-      ways.add("a", 0)
-      ways.add("b", 1)
-    }
-    else => ways.add("split", 0, [level - 1, level - 1])
+  recurrence.solve<Int, Text>(-1, (level, edit ways) => {
+    if level >= 0 { return split(level, edit ways, [("a", 0), ("b", 1)]) }
+    ways.add("stay", 0)
+    ways.add("go", 0, [top])
   })
 }
 

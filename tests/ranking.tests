@@ -1,19 +1,11 @@
-import recurrence { CostOverflow, Solutions }
+import recurrence { CostOverflow }
+import ./examples { levels, repeated }
 import ./model
 
-// A word of this many letters, where each "b" costs 1. The goal is the word, and 0 is a letter.
-fn words(length: Size) -> Solutions<Int, Text> {
-  recurrence.solve<Int, Text>(1, (problem, edit ways) => {
-    if problem == 1 { return ways.add("word", 0, List.filled(length, 0)) }
-    ways.add("a", 0)
-    ways.add("b", 1)
-  })
-}
-
 test "a subproblem that's needed twice is solved in every pair of ways" {
-  shown = words(2).top(9).map(tree => "{tree}")
-  expect shown.size == 4 and shown[0] == "word(a, a)" and shown[3] == "word(b, b)"
-  expect shown.has("word(a, b)") and shown.has("word(b, a)")
+  shown = repeated(2).top(9).map(tree => "{tree}")
+  expect shown.size == 4 and shown[0] == "all(a, a)" and shown[3] == "all(b, b)"
+  expect shown.has("all(a, b)") and shown.has("all(b, a)")
 }
 
 test "the ranking has every solution once, from the cheapest up" (seed: u32) {
@@ -31,24 +23,18 @@ test "the ranking has every solution once, from the cheapest up" (seed: u32) {
 }
 
 test "a ranking that has ended stays ended" {
-  solutions = words(1)
+  solutions = repeated(1)
   var ranking = solutions.ranked()
-  expect ranking.next()?.cost() == 0 and ranking.next()?.cost() == 1
+  expect ranking.next()?.cost() == 1 and ranking.next()?.cost() == 5
   expect ranking.next() is none and ranking.next() is none
 }
 
 test "the first few of 2^20,000 solutions come at once" {
-  expect words(20_000).top(4).map(tree => tree.cost()) == [0, 1, 1, 1]
+  expect repeated(20_000, [("a", 0), ("b", 1)]).top(4).map(tree => tree.cost()) == [0, 1, 1, 1]
 }
 
 test "runners-up are found among trees with 2^100 leaves" {
-  solutions = recurrence.solve<Int, Text>(100, (n, edit ways) => {
-    if n > 0 { return ways.add("pair", 0, [n - 1, n - 1]) }
-    ways.add("a", 0)
-    ways.add("b", 1)
-  })
-
-  trees = solutions.top(20)
+  trees = levels(100).top(20)
   expect trees.map(tree => tree.cost()) == [0].list() + List.filled(19, 1)
   for at, tree in trees { expect not trees[..at].has(tree) }
 }
@@ -64,12 +50,7 @@ test "a runner-up that differs 100,000 levels down is found" {
 }
 
 test "a runner-up that costs too much for an Int is refused when its turn comes" {
-  solutions = recurrence.solve<Int, Text>(1, (n, edit ways) => {
-    if n > 0 { return ways.add("pair", 0, [0, 0]) }
-    ways.add("free", 0)
-    ways.add("dear", Int.max_value())
-  })
-
+  solutions = levels(1, [("free", 0), ("dear", Int.max_value())])
   var ranking = solutions.ranked()
   for cost in [0, Int.max_value(), Int.max_value()] { expect ranking.next()?.cost() == cost }
   for _ in 0..2 { expect ranking.next() fails CostOverflow { problem: "1" } }

@@ -1,14 +1,6 @@
 import recurrence { Condition, CostOverflow, Solutions, forbid, insist }
+import ./examples { coins, is_labeled, repeated }
 import ./model
-
-fn coins(goal: Int = 6) -> Solutions<Int, Text> {
-  recurrence.solve<Int, Text>(goal, (amount, edit ways) => {
-    if amount == 0 { ways.add("done", 0) }
-    for coin in [1, 3, 4] {
-      if coin <= amount { ways.add("pay {coin}", 1, [amount - coin]) }
-    }
-  })
-}
 
 test "the runner-up takes one more coin, and is the same each time" {
   solutions = coins()
@@ -35,19 +27,10 @@ test "a tie for best and a dead end are both passed over" {
   expect "{try solutions.runner_up()}" == "d" and solutions.margin() == 4
 }
 
-// The goal needs subproblem 1 twice.
-fn pair() -> Solutions<Int, Text> {
-  recurrence.solve<Int, Text>(0, (n, edit ways) => {
-    if n == 0 { return ways.add("pair", 0, [1, 1]) }
-    ways.add("a", 1)
-    ways.add("b", 5)
-  })
-}
-
 test "a subproblem that's needed twice only changes in one place" {
-  runner_up = try pair().runner_up()
-  expect pair().margin() == 4 and runner_up.cost() == 6
-  expect "{runner_up}" is "pair(a, b)" | "pair(b, a)"
+  runner_up = try repeated(2).runner_up()
+  expect repeated(2).margin() == 4 and runner_up.cost() == 6
+  expect "{runner_up}" is "all(a, b)" | "all(b, a)"
 }
 
 // Every solution ties for best, unless it makes the detour at level 77.
@@ -100,8 +83,6 @@ test "the runner-up has the second lowest cost, with ordinary or extreme costs" 
   }
 }
 
-fn is_labeled(wanted: Text, _problem: Int, label: Text) -> Bool { label == wanted }
-
 test "a narrowed margin is measured from the narrowed best" {
   original = coins()
   narrowed = original.narrow([forbid("pay 3")], is_labeled)
@@ -119,10 +100,10 @@ test "there's no runner-up if the solutions that are left all tie, or if none is
 }
 
 test "a narrowed runner-up may only make choices that have no extra cost" {
-  narrowed = pair().narrow([insist("b")], is_labeled)
+  narrowed = repeated(2).narrow([insist("b")], is_labeled)
   runner_up = try narrowed.runner_up()
   expect narrowed.choices(1).all(choice => choice.extra_cost == 0)
-  expect narrowed.margin() == 4 and "{runner_up}" == "pair(b, b)" and runner_up.cost() == 10
+  expect narrowed.margin() == 4 and "{runner_up}" == "all(b, b)" and runner_up.cost() == 10
 }
 
 test "a narrowed runner-up may only differ in how a count is shared among the first needs" {

@@ -1,4 +1,5 @@
 import recurrence { Choice, CostOverflow, Solutions }
+import ./examples { levels }
 import ./model
 
 // The roads from each town toward home. The ferry is cheap, but the island has no way off.
@@ -74,12 +75,7 @@ test "insisting on a choice of the best tree gives that tree, though a shortcut 
 }
 
 test "a subproblem that's needed twice only has to make the choice once" {
-  solutions = recurrence.solve<Int, Text>(2, (n, edit ways) => {
-    if n > 0 { return ways.add("pair", 0, [n - 1, n - 1]) }
-    ways.add("a", 1)
-    ways.add("b", 5)
-  })
-
+  solutions = levels(2, [("a", 1), ("b", 5)])
   expect "{try solutions.best_through(0, "b")}" == "pair(pair(b, a), pair(a, a))"
   expect solutions.extra_cost(0, "b") == 4
 }

@@ -1,4 +1,5 @@
 import recurrence { Solutions, Tree }
+import ./examples { levels }
 import ./model { Model, Way }
 
 // The ways to multiply a chain of matrices. A label names a matrix, or where a product is split.
@@ -81,10 +82,7 @@ test "subtrees are equal exactly when they make the same choices" (seed: u32) {
 }
 
 test "a tree with 2^100 leaves is built and compared at once" {
-  solutions = recurrence.solve<Int, Text>(100, (n, edit ways) => {
-    if n == 0 { ways.add("leaf", 0) } else { ways.add("pair", 0, [n - 1, n - 1]) }
-  })
-
+  solutions = levels(100, [("leaf", 0)])
   best = try solutions.best()
   expect best.children()[0] == (try solutions.best()).children()[1]
   expect best.walk().get(100)?.label() == "leaf"
