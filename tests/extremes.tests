@@ -25,41 +25,23 @@ test "solve refuses just the best costs that don't fit" (seed: u32) {
 test "the ranking is exact until the turn of a solution that doesn't fit" (seed: u32) {
   sample = model.extreme(seed)
   solutions = sample.solve() catch CostOverflow(_) { return }
-  var left = sample.solutions().sorted_by(one => one.cost), ranking = solutions.ranked()
-  total = left.size
-  while left.first() is some(cheapest) {
-    next = ranking.next() catch CostOverflow(e) {
-      expect left.any(one => one.cost == cheapest.cost and sample.overflows(one).has(e.problem))
-      expect solutions.top(total) fails CostOverflow { .. }
-      return
-    }
-
-    found = sample.checked(next else panic("the ranking ended early"))
-    expect found.cost == cheapest.cost
-    left.remove(left.find(found) else panic("the ranking repeated a solution"))
-  }
-
-  expect ranking.next() is none and solutions.top(total + 1).size == total
+  var ranking = solutions.ranked()
+  sample.expect_ranking(sample.solutions(), () => ranking.next(), limit => solutions.top(limit))
 }
 
 test "an extra cost is always exact, and its tree is refused only if it doesn't fit" (seed: u32) {
   sample = model.extreme(seed)
   solutions = sample.solve() catch CostOverflow(_) { return }
   all = sample.solutions()
-  best_cost = solutions.best_cost() else return
   for problem, ways in sample.ways {
     for way in ways {
-      making = all.filter(one => one.choices.has((problem, way.label)))
-      lowest = making.map(one => one.cost).min()
-      cheapest = making.filter(one => lowest == one.cost)
-      expect solutions.extra_cost(problem, way.label) == lowest.map(cost => cost - best_cost)
-
-      through = solutions.best_through(problem, way.label) catch CostOverflow(e) {
-        expect cheapest.any(one => sample.overflows(one).has(e.problem))
-        continue
-      }
-
-      expect if through is some(tree) { cheapest.has(sample.checked(tree)) } else { lowest is none }
+      sample.expect_best_through(
+        all,
+        solutions.best(),
+        (problem, way.label),
+        solutions.extra_cost(problem, way.label),
+        () => solutions.best_through(problem, way.label),
+      )
     }
   }
 }

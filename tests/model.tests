@@ -186,3 +186,55 @@ pub fn Model.expect_runner_up(
   expect found is some(tree) and candidates.has(@checked(tree))
   expect runner_up() == found
 }
+
+// Expects a ranking's `next` to give these solutions from the cheapest up, and `top` to give as
+// many. They may only stop at a cost that doesn't fit.
+pub fn Model.expect_ranking(
+  self,
+  all: [Solution],
+  next: fn() -> Tree<Int, Int>? fails CostOverflow,
+  top: fn(Size) -> List<Tree<Int, Int>> fails CostOverflow,
+) {
+  var to_come = all.sorted_by(one => one.cost)
+  while to_come.first() is some(cheapest) {
+    tree = next() catch CostOverflow(e) {
+      expect to_come.any(one => one.cost == cheapest.cost and @overflows(one).has(e.problem))
+      expect next() fails CostOverflow { .. }
+      expect top(all.size) fails CostOverflow { .. }
+      return
+    }
+
+    found = @checked(tree else panic("the ranking ended early"))
+    expect found.cost == cheapest.cost
+    to_come.remove(to_come.find(found) else panic("that isn't a solution, or is repeated"))
+  }
+
+  expect next() is none and top(all.size + 1).size == all.size
+}
+
+// Expects the extra cost of a choice among these solutions, and the best tree through it. That may
+// only be refused for a cost that doesn't fit.
+pub fn Model.expect_best_through(
+  self,
+  all: [Solution],
+  best: Tree<Int, Int>?,
+  choice: (Int, Int),
+  extra_cost: i128?,
+  best_through: fn() -> Tree<Int, Int>? fails CostOverflow,
+) {
+  making = all.filter(one => one.choices.has(choice))
+  lowest = making.map(one => one.cost).min() else {
+    expect extra_cost is none and best_through() is none
+    return
+  }
+
+  expect extra_cost == all.map(one => lowest - one.cost).max()
+  cheapest = making.filter(one => one.cost == lowest)
+  through = best_through() catch CostOverflow(e) {
+    expect cheapest.any(one => @overflows(one).has(e.problem))
+    return
+  }
+
+  expect through is some(tree) and cheapest.has(@checked(tree))
+  expect (through == best) == @checked(best else panic("there's no best")).choices.has(choice)
+}
