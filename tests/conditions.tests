@@ -1,6 +1,6 @@
-// Examples of narrowing.
+// Examples of narrowing. Those with a cost that doesn't fit are in narrowing_overflow.tests.
 
-import recurrence { Condition, CostOverflow, InvalidBounds, Narrowed, Solutions, forbid, insist }
+import recurrence { Condition, InvalidBounds, Narrowed, forbid, insist }
 import ./examples { coins, is_labeled, levels, pay, repeated }
 
 fn costs(narrowed: Narrowed<Int, Text>, limit: Size = 100) -> List<Int> {
@@ -170,47 +170,4 @@ test "a failure in a sum of products is passed on" {
     (problem, _) => fail Unsure { problem },
     (a, b) => a + b,
   ) fails Unsure { problem: 1 }
-}
-
-// Subproblem 1 costs the most that an Int holds, once "cheap" is forbidden, and 2 costs the least.
-fn cancelling(needs: [Int]) -> Solutions<Int, Text> {
-  recurrence.solve<Int, Text>(0, (n, edit ways) => match n {
-    0 => ways.add("all", 0, needs)
-    1 => {
-      ways.add("cheap", 1 << 61)
-      ways.add("dear", Int.max_value())
-    }
-    else => ways.add("refund", Int.min_value())
-  })
-}
-
-test "a cost is refused if it doesn't fit, but not if only the sum of the first needs doesn't" {
-  expect cancelling([1, 1, 1, 2]).narrow([forbid("cheap")], is_labeled) fails CostOverflow {
-    problem: "0",
-  }
-
-  expect cancelling([1, 1, 2]).narrow([forbid("cheap")], is_labeled).best_cost()
-    == Int.max_value() - 1
-}
-
-test "a cost that doesn't fit is only refused if the best that's left has it" {
-  original = recurrence.solve<Int, Text>(0, (n, edit ways) => match n {
-    0 => {
-      ways.add("stay", 0)
-      ways.add("go", 0, [1])
-    }
-    1 => {
-      ways.add("cheap", 1)
-      ways.add("dear", 1, [2])
-    }
-    else => ways.add("end", Int.max_value())
-  })
-
-  expect original.narrow([forbid("cheap"), insist("go")], is_labeled) fails CostOverflow {
-    problem: "1",
-  }
-
-  narrowed = original.narrow([forbid("cheap")], is_labeled)
-  expect narrowed.best_cost() == 0 and narrowed.runner_up() fails CostOverflow { problem: "1" }
-  expect costs(original.narrow([forbid("cheap"), forbid("go")], is_labeled)) == [0]
 }

@@ -1,4 +1,4 @@
-// Narrowing where some of the solutions that are left cost too much for an Int.
+// Examples of narrowing where some of the solutions that are left cost too much for an Int.
 
 import recurrence { Condition, CostOverflow, Solutions, forbid, insist }
 import ./examples { is_labeled, split }
@@ -95,4 +95,47 @@ test "a subtree of the best that doesn't fit is refused, though a refund makes t
   })
 
   expect original.narrow([forbid("free")], is_labeled) fails CostOverflow { problem: "1" }
+}
+
+// Subproblem 1 costs the most that an Int holds, once "cheap" is forbidden, and 2 costs the least.
+fn cancelling(needs: [Int]) -> Solutions<Int, Text> {
+  recurrence.solve<Int, Text>(0, (n, edit ways) => match n {
+    0 => ways.add("all", 0, needs)
+    1 => {
+      ways.add("cheap", 1 << 61)
+      ways.add("dear", highest)
+    }
+    else => ways.add("refund", Int.min_value())
+  })
+}
+
+test "a cost is refused if it doesn't fit, but not if only the sum of the first needs doesn't" {
+  expect cancelling([1, 1, 1, 2]).narrow([forbid("cheap")], is_labeled) fails CostOverflow {
+    problem: "0",
+  }
+
+  expect cancelling([1, 1, 2]).narrow([forbid("cheap")], is_labeled).best_cost() == highest - 1
+}
+
+test "a cost that doesn't fit is only refused if the best that's left has it" {
+  original = recurrence.solve<Int, Text>(0, (n, edit ways) => match n {
+    0 => {
+      ways.add("stay", 0)
+      ways.add("go", 0, [1])
+    }
+    1 => {
+      ways.add("cheap", 1)
+      ways.add("dear", 1, [2])
+    }
+    else => ways.add("end", highest)
+  })
+
+  expect original.narrow([forbid("cheap"), insist("go")], is_labeled) fails CostOverflow {
+    problem: "1",
+  }
+
+  narrowed = original.narrow([forbid("cheap")], is_labeled)
+  expect narrowed.best_cost() == 0 and narrowed.runner_up() fails CostOverflow { problem: "1" }
+  staying = original.narrow([forbid("cheap"), forbid("go")], is_labeled)
+  expect staying.top(100).map(tree => tree.cost()) == [0]
 }
