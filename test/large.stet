@@ -4,6 +4,7 @@
 
 import random
 import recurrence { Solutions }
+import ./support/timing { timed }
 
 type Edit = done | replace | delete | insert
 
@@ -65,13 +66,6 @@ fn long_walk(length: Int) -> Solutions<Int, Bool> {
     ways.add(false, 2 * left)
     if left > 0 { ways.add(true, 1, [left - 1]) }
   })
-}
-
-fn timed<T, E>(name: Str, work: fn() -> T fails E) -> T fails E {
-  start = Clock.monotonic()
-  answer = work()
-  Console.print("  {name}: {(Clock.monotonic() - start).ms()} ms")
-  answer
 }
 
 fn ask_everything<Problem: Key + Copy + Owned + Shown, Label: Key + Copy + Owned + Shown>(

@@ -3,21 +3,12 @@
 
 import recurrence { Condition, forbid }
 import unix { Process }
+import ./support/texts { join, shorter }
 
 const item_count = 300_000
 const goal = -1
 
 fn word(_item: Int, label: Text, _cost: Int) -> Text { "{label} " }
-
-fn join(take a: Text, b: Text) -> Text {
-  var all = take a
-  all.add(b)
-  all
-}
-
-fn shorter(take a: Text, b: Text) -> Text {
-  if (b.size, b[..]) < (a.size, a[..]) { b } else { a }
-}
 
 // A test is the last of the items whose replacement it marks.
 fn replaces_up_to(last: Int, item: Int, label: Text) -> Bool { label == "replace" and item <= last }

@@ -1,6 +1,7 @@
 // Narrows a choice among 100 projects, which has 710,016 subproblems, and times each step.
 
 import recurrence { Condition, Solutions, forbid, insist }
+import ./support/timing { timed }
 
 // The next project and the money left. The label says whether the project is taken.
 type Plans = Solutions<(Int, Int), Bool>
@@ -21,13 +22,6 @@ type Projects { first: Int, last: Int }
 
 fn takes_one_of(projects: Projects, problem: (Int, Int), is_taken: Bool) -> Bool {
   is_taken and projects.first <= problem.0 <= projects.last
-}
-
-fn timed<T, E>(name: Str, work: fn() -> T fails E) -> T fails E {
-  start = Clock.monotonic()
-  answer = work()
-  Console.print("{name}: {(Clock.monotonic() - start).ms()} ms")
-  answer
 }
 
 fn check(is_true: Bool, what: Str) {

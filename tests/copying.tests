@@ -3,6 +3,7 @@
 import random
 import recurrence { Condition, forbid }
 import sim
+import /test/support/texts { join, shorter }
 import ./model { Model, Way }
 
 const item_count = 50
@@ -29,16 +30,6 @@ fn grouped(edit rng: random.Rng) -> Model {
 
 // A line is long, so that the values far outweigh the tables.
 fn line(_problem: Int, label: Int, _cost: Int) -> Text { "{label}".repeat(500) }
-
-fn join(take a: Text, b: Text) -> Text {
-  var all = take a
-  all.add(b)
-  all
-}
-
-fn shorter(take a: Text, b: Text) -> Text {
-  if (b.size, b[..]) < (a.size, a[..]) { b } else { a }
-}
 
 // No shortest text chooses an item's second way.
 fn is_second_way(item: Int, problem: Int, label: Int) -> Bool { problem == item and label == 1 }
