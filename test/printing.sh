@@ -13,7 +13,7 @@ cd user
 stet add "$package" local/recurrence
 
 cat > src/main.tests <<'END'
-import local/recurrence { Solutions, forbid }
+import local/recurrence { Condition, Solutions, forbid }
 
 // The ways to pay 6. Coin 0 stands for being done.
 fn coins<Label: Key + Copy + Owned + Shown>(label_of: fn(Int) -> Label) -> Solutions<Int, Label> {
@@ -64,6 +64,11 @@ test "choices print for any label" (text: Text, letter: Char, move: Move, route:
   expect_printed(move, cost)
   expect_printed(route, cost)
   expect_printed(Town { name: text }, cost)
+}
+
+test "a condition's fields print, though its test holds text or a list" {
+  condition = Condition<List<Text>> { test: ["pay 1"], least: 1, most: 2 }
+  expect "{condition.test} {condition.least} {try condition.most}" == `["pay 1"] 1 2`
 }
 END
 

@@ -1,7 +1,7 @@
 // Examples of narrowing. Those with a cost that doesn't fit are in narrowing_overflow.tests.
 
-import recurrence { Condition, InvalidBounds, Narrowed, forbid, insist }
-import ./examples { coins, is_labeled, levels, pay, repeated }
+import recurrence { Condition, InvalidBounds, Narrowed, Tree, forbid, insist }
+import ./examples { coins, is_labeled, levels, narrowed_coins, pay, repeated }
 
 fn costs(narrowed: Narrowed<Int, Text>, limit: Size = 100) -> List<Int> {
   narrowed.top(limit).map(tree => tree.cost())
@@ -35,6 +35,35 @@ test "a result is narrowed again, until no solution is left" {
   expect "{once.count()}" == "8" and costs(once) == [3, 3, 3, 4, 4, 4, 4, 6]
   expect "{twice.count()}" == "4" and costs(twice) == [4, 4, 4, 4]
   expect "{thrice.count()}" == "0" and thrice.best() is none and costs(thrice).is_empty()
+}
+
+test "narrowing again runs each test once on each alternative, even one that's forbidden" {
+  var asked = List<(Text, Int, Text)>()
+  conditions = [insist("pay 4"), Condition { test: "pay 1", most: 2 }]
+  again = narrowed_coins().narrow(conditions, (wanted, amount, label) => {
+    asked.push((wanted, amount, label))
+    label == wanted
+  })
+
+  expect asked.size == 28 and Set.of(asked).size == 28 and asked.has(("pay 4", 6, "pay 3"))
+  expect "{again.count()}" == "3"
+}
+
+test "a copy of a narrowed ranking carries on by itself" {
+  narrowed = narrowed_coins()
+  var ranking = narrowed.ranked()
+  for _ in 0..2 { expect ranking.next() is not none }
+
+  other = copy ranking
+  var rest = List<Tree<Int, Text>>()
+  while ranking.next() is some(tree) { rest.push(tree) }
+  expect rest.map(tree => tree.cost()) == [3, 6] and other.list() == rest
+}
+
+test "after narrowing, an unknown subproblem or label is in no solution, and isn't a failure" {
+  narrowed = narrowed_coins()
+  expect narrowed.choices(7).is_empty() and narrowed.extra_cost(7, "pay 1") is none
+  expect narrowed.extra_cost(6, "pay 2") is none and narrowed.best_through(6, "pay 2") is none
 }
 
 test "a most keeps the solutions with few enough marked choices" {
@@ -74,6 +103,20 @@ test "bad bounds are refused before any test runs, and their condition is named"
     condition: 1,
     ..,
   }
+}
+
+test "narrowing again names the first of several bad conditions, by its place in the new list" {
+  conditions = [
+    Condition { test: "pay 1", least: -1 },
+    Condition { test: "pay 4", least: 3, most: 2 },
+  ]
+
+  _ = narrowed_coins().narrow(conditions, is_labeled) catch e {
+    expect "{e}" == "condition 0 has invalid bounds: at least -1"
+    return
+  }
+
+  panic("the bounds weren't refused")
 }
 
 expect "{InvalidBounds { condition: 1, least: 3, most: 2 }}"

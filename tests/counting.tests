@@ -1,4 +1,5 @@
 import recurrence { Solutions }
+import ./examples { coins, narrowed_coins }
 import ./model
 
 // The binary trees with this many nodes, which the Catalan numbers count.
@@ -48,6 +49,19 @@ test "evaluate counts by a modulus" {
   )
 
   expect remainder == 558_488_487
+}
+
+fn chance(_amount: Int, label: Text, _cost: Int) -> F64 {
+  match label {
+    "done" => 1.0
+    "pay 1" => 0.5
+    else => 0.25
+  }
+}
+
+test "evaluate gives a total probability, before and after narrowing" {
+  expect coins().evaluate<F64>(chance, (a, b) => a * b, (a, b) => a + b) == 0.390625
+  expect narrowed_coins().evaluate<F64>(chance, (a, b) => a * b, (a, b) => a + b) == 0.203125
 }
 
 // Lists of solutions have a product that isn't commutative, so this checks the order too.

@@ -1,4 +1,5 @@
 import recurrence { Alternatives, RepeatedLabel }
+import ./examples { coins }
 
 // The ways to climb some stairs, one or two at a time.
 fn climb(stairs: Int, edit ways: Alternatives<Int, Text>) {
@@ -24,6 +25,17 @@ test "a subproblem that the goal can't reach isn't expanded" {
   })
 
   expect solutions.problems() == [100, 50, 25, 12, 6, 3, 1, 0]
+}
+
+test "one recurrence may be solved while another is being expanded" {
+  solutions = recurrence.solve<Int, Text>(2, (n, edit ways) => {
+    if n == 0 { return ways.add("end", 0) }
+    price = coins(5 + n).best_cost() else panic("any amount can be paid")
+    ways.add("buy", price, [n - 1])
+  })
+
+  best = try solutions.best()
+  expect "{best}" == "buy(buy(end))" and best.cost() == 4
 }
 
 data TooFar { stairs: Int }

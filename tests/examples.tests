@@ -1,6 +1,6 @@
 // Recurrences that the examples in several files share.
 
-import recurrence { Alternatives, Solutions }
+import recurrence { Alternatives, Narrowed, Solutions, forbid }
 
 // README.md's recurrence: the ways to pay an amount, one coin at a time. Each coin costs 1.
 pub fn pay(amount: Int, edit ways: Alternatives<Int, Text>, values: [Int] = [1, 3, 4]) {
@@ -16,6 +16,8 @@ pub fn coins(goal: Int = 6, values: [Int] = [1, 3, 4]) -> Solutions<Int, Text> {
 
 // Runs a condition's test that's just a label, and marks it at every subproblem.
 pub fn is_labeled(wanted: Text, _problem: Int, label: Text) -> Bool { label == wanted }
+
+pub fn narrowed_coins() -> Narrowed<Int, Text> { coins().narrow([forbid("pay 3")], is_labeled) }
 
 // The labels and costs of a subproblem's alternatives, none of which has a need.
 pub type Leaves = [(Str, Int)]

@@ -76,6 +76,24 @@ test "a runner-up that costs too much for an Int is refused, but still has its m
   expect solutions.runner_up() fails CostOverflow { problem: "1" }
 }
 
+test "a runner-up with a subtree that doesn't fit is refused, though another of its cost fits" {
+  solutions = recurrence.solve<Int, Text>(0, (n, edit ways) => match n {
+    0 => ways.add("both", 0, [1, 2])
+    1 => ways.add("fee", Int.max_value(), [3])
+    2 => ways.add("refund", -Int.max_value(), [4])
+    else => {
+      ways.add("free", 0)
+      ways.add("paid", 1)
+    }
+  })
+
+  expect solutions.best_cost() == 0 and solutions.margin() == 1
+  expect solutions.runner_up() fails CostOverflow { problem: "1" }
+
+  other = try solutions.best_through(4, "paid")
+  expect "{other}" == "both(fee(free), refund(paid))" and other.cost() == 1
+}
+
 test "the runner-up has the second lowest cost, with ordinary or extreme costs" (seed: u32) {
   for sample in [model.layered(seed), model.extreme(seed)] {
     solutions = sample.solve() catch CostOverflow(_) { continue }
