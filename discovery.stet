@@ -22,16 +22,6 @@ pub fn Alternatives.add(edit self, take label: Label, cost: Int, needs: [Problem
   @added.push(Added { cost, needs_start, needs_end: @needs.size })
 }
 
-// Two alternatives of one subproblem have the same label. That's refused because different
-// solutions could then have the same tree of labels, and a label wouldn't name one choice.
-pub data RepeatedLabel { problem: Text, label: Text }
-
-RepeatedLabel is Shown {
-  fn text(self) -> Text {
-    "subproblem {@problem} has two alternatives labeled {@label}"
-  }
-}
-
 type Table<Problem: Key + Copy + Owned + Shown, Label: Key + Copy + Owned + Shown> {
   // A subproblem's number is its position in this map.
   problems: Map<Problem, ()>,

@@ -14,17 +14,6 @@ pub fn forbid<Test: Owned>(take test: Test) -> Condition<Test> { Condition { tes
 // A marked choice has to be made at least once.
 pub fn insist<Test: Owned>(take test: Test) -> Condition<Test> { Condition { test, least: 1 } }
 
-// The condition at this position of the list, from 0, has a negative bound or a least above its
-// most.
-pub data InvalidBounds { condition: Int, least: Int, most: Int? }
-
-InvalidBounds is Shown {
-  fn text(self) -> Text {
-    upper = if @most is some(most) { " and at most {most}" } else { "" }
-    "condition {@condition} has invalid bounds: at least {@least}{upper}"
-  }
-}
-
 // The solutions of a recurrence that meet some conditions.
 pub type Narrowed<Problem: Key + Copy + Owned + Shown, Label: Key + Copy + Owned + Shown> {
   table: Frozen<Table<Problem, Label>>,

@@ -2,7 +2,7 @@
 
 pub module
 
-part assembly, discovery, narrowed, narrowing, proofs/assembly, proofs/ranking
+part assembly, discovery, failures, narrowed, narrowing, proofs/assembly, proofs/ranking
 
 import big { Nat }
 import ./core/cheapest { Cheapest }
@@ -35,29 +35,6 @@ pub type Solutions<Problem: Key + Copy + Owned + Shown, Label: Key + Copy + Owne
     if entry is some(best) { Int.of(best.cost) is not none }
   }
   claim routes.are_shortest(@table.shape, @best_of, @route_to)
-
-// A failure holds its subproblems as text. If it were generic, a function that solves two kinds of
-// recurrence couldn't pass both of their failures on.
-
-// The recurrence depends on itself. Each of these subproblems has an alternative that needs the
-// next, and the last has one that needs the first.
-pub data Loop { problems: List<Text> }
-
-Loop is Shown {
-  fn text(self) -> Text {
-    circle = @problems + @problems.first_items(1)
-    "the recurrence depends on itself: {circle.join(" -> ")}"
-  }
-}
-
-// The cost of a solution of this subproblem doesn't fit in an Int.
-pub data CostOverflow { problem: Text }
-
-CostOverflow is Shown {
-  fn text(self) -> Text {
-    "the cost of solving subproblem {@problem} doesn't fit in an Int"
-  }
-}
 
 // Finds every subproblem that `goal` depends on, and calls `expand` once for each, to add its
 // alternatives. If `expand` fails, the search stops there and passes the failure on.
