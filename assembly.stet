@@ -27,7 +27,8 @@ fn Solutions.assemble(self, version: Size, source: Source) -> Assembled<Problem,
   ]
   spec var done: [Subtree] = []
   while stack.pop() is some(popped) {
-    invariant derivation.are_linked(@table.shape, done) and @table.has_nodes_for(done, forest.nodes)
+    invariant derivation.are_linked(@table.shape, done)
+      and has_nodes_for(@table, done, forest.nodes)
     invariant every pick, at in built { at < done.size and done[at].pick == pick }
     invariant every subtree in stack { subtree.has_children_in(@table.shape, done, done.size) }
     invariant every subtree in stack { @is_derived(source, subtree.pick, subtree.derivation) }
@@ -107,7 +108,7 @@ fn Solutions.add_node(self, edit forest: Forest<Problem, Label>, take subtree: S
     result == old forest.nodes.size
       and forest.nodes.size == result + 1
       and identical(forest.nodes[..result], old forest.nodes)
-      and @table.is_node_for(old subtree, forest.nodes[result])
+      and is_node_for(@table, old subtree, forest.nodes[result])
   }
 
   problem = @table.problems.key_at(subtree.pick.problem)
@@ -115,41 +116,4 @@ fn Solutions.add_node(self, edit forest: Forest<Problem, Label>, take subtree: S
   own_cost = @table.shape.costs[alternative]
   forest.add(problem, @table.labels[alternative], own_cost, take subtree.children)
     else fail CostOverflow { problem: "{problem}" }
-}
-
-// Whether a tree shows this plan for the subproblem with this number, in the user's subproblems,
-// labels and costs, all the way down.
-spec fn Table.spells(self, shown: Tree<Problem, Label>, number: Int, plan: Plan) -> Bool {
-  needs = @shape.need_list(plan.alternative)
-  children = tree.children_of(shown)
-  0 <= number < @problems.size
-    and 0 <= plan.alternative < @labels.size
-    and shown.problem() == @problems.key_at(number)
-    and shown.label() == @labels[plan.alternative]
-    and shown.own_cost() == @shape.own_cost(plan.alternative)
-    and shown.cost() == @shape.plan_cost(plan)
-    and children.size == needs.size
-    and plan.parts.size == needs.size
-    and every at, part in plan.parts { @spells(children[at], needs[at], part) }
-}
-
-// Whether a tree solves the goal, by the table's alternatives and at their cost.
-spec fn Table.has_solution(self, shown: Tree<Problem, Label>) -> Bool {
-  any plan: Plan {
-    @shape.is_solved_by(hypergraph.goal, plan) and @spells(shown, hypergraph.goal, plan)
-  }
-}
-
-// The same, of a solution that chooses `label` for `problem` at least once.
-spec fn Table.has_solution_through(
-  self,
-  shown: Tree<Problem, Label>,
-  problem: Problem,
-  label: Label,
-) -> Bool {
-  any plan: Plan {
-    @shape.is_solved_by(hypergraph.goal, plan)
-      and @spells(shown, hypergraph.goal, plan)
-      and @makes_choice(plan, problem, label)
-  }
 }

@@ -22,53 +22,6 @@ pub fn Alternatives.add(edit self, take label: Label, cost: Int, needs: [Problem
   @added.push(Added { cost, needs_start, needs_end: @needs.size })
 }
 
-type Table<Problem: Key + Copy + Owned + Shown, Label: Key + Copy + Owned + Shown> {
-  // A subproblem's number is its position in this map.
-  problems: Map<Problem, ()>,
-  // The label of each alternative, by its number.
-  labels: List<Label>,
-  shape: Hypergraph,
-}
-  claim @labels.size == @shape.costs.size and @shape.is_between_problems()
-  // A subproblem and a label name just one alternative.
-  claim every problem in 0..@shape.size() {
-    every later in 0..@labels.size {
-      every earlier in 0..later {
-        if @shape.offers(problem, earlier) and @shape.offers(problem, later) {
-          @labels[earlier] != @labels[later]
-        }
-      }
-    }
-  }
-
-fn Table.find_step(self, problem: Problem, label: Label) -> Step? {
-  claim every step: Step { @names(step, problem, label) == (result == step) }
-
-  number = try @problems.position(problem)
-  first = @shape.first_alternative(number)
-  offset = try @labels[first..@shape.alternatives_end(number)].find(label)
-  Step { problem: number, alternative: first + offset }
-}
-
-fn Table.problem_of(self, alternative: Size) -> read Problem {
-  @problems.key_at(@shape.owner_of(alternative))
-}
-
-// Whether this step is the alternative that has this label, among those of this subproblem.
-spec fn Table.names(self, step: Step, problem: Problem, label: Label) -> Bool {
-  @shape.offers(step.problem, step.alternative)
-    and step.problem < @problems.size
-    and @problems.key_at(step.problem) == problem
-    and @labels.get(step.alternative) == label
-}
-
-// Whether a plan for the goal chooses `label` for `problem` at least once.
-spec fn Table.makes_choice(self, plan: Plan, problem: Problem, label: Label) -> Bool {
-  any step: Step {
-    @names(step, problem, label) and routes.takes(@shape, hypergraph.goal, plan, step)
-  }
-}
-
 // The map of subproblems is also the queue of a breadth-first search, so there's no recursion, and
 // a subproblem that many others need still has just one turn.
 fn discover<Problem: Key + Copy + Owned + Shown, Label: Key + Copy + Owned + Shown, E>(
@@ -111,29 +64,6 @@ fn call_expand<Problem: Copy + Owned, Label: Owned, E>(
   expand: fn(Problem, edit Alternatives<Problem, Label>) fails E,
 ) fails E {
   expand(problem, edit alternatives)
-}
-
-// Gives the next subproblem these alternatives, and leaves them empty to be used again.
-fn Table.add_problem(edit self, edit alternatives: Alternatives<Problem, Label>) {
-  proved require are_distinct(alternatives.labels)
-  claim @problems.size >= old @problems.size
-  claim every known: Problem {
-    if (old @problems).has(known) { @problems.position(known) == (old @problems).position(known) }
-  }
-
-  for added in alternatives.added {
-    for need in alternatives.needs[added.needs_start..added.needs_end] {
-      @shape.add_need(@problems.position_or_insert(need, ()))
-    }
-
-    @shape.end_alternative(added.cost)
-  }
-
-  @shape.end_problem()
-  @labels.extend(alternatives.labels)
-  alternatives.labels.clear()
-  alternatives.added.clear()
-  alternatives.needs.clear()
 }
 
 // Up to this many labels, comparing each pair is quicker than building a Set.

@@ -34,12 +34,6 @@ pub type Narrowed<Problem: Key + Copy + Owned + Shown, Label: Key + Copy + Owned
   claim cheapest.is_optimal(@refined.shape, @best_of)
   claim routes.are_shortest(@refined.shape, @best_of, @route_to)
 
-// Whether this is one of the user's solutions, and meets these demands.
-spec fn Table.allows(self, demands: [Demand], outline: Outline) -> Bool {
-  outline.solves(@shape, refinement.own_origins(@shape), hypergraph.goal)
-    and rules.are_met(demands, outline)
-}
-
 // Whether `demands` has the earlier ones, and then one with the bounds of each condition.
 spec fn follow<Test: Owned>(
   demands: [Demand],
@@ -65,7 +59,7 @@ pub fn Solutions.narrow<Problem: Key + Copy + Owned + Shown, Label: Key + Copy +
     identical(result.table, @table) and follow(result.demands, [], conditions)
   }
 
-  wanted = @table.rules_for(conditions, marks)
+  wanted = rules_for(@table, conditions, marks)
   demands = wanted.demands
   shape = @table.shape
   origins = refinement.own_origins(shape)
@@ -92,24 +86,24 @@ pub fn Narrowed.narrow<Problem: Key + Copy + Owned + Shown, Label: Key + Copy + 
 
   if conditions.is_empty() { return self }
 
-  wanted = @table.rules_for(conditions, marks)
+  wanted = rules_for(@table, conditions, marks)
   demands: ProofOnly<List<Demand>> = proof_only(@demands + wanted.demands)
   refined =
     wanted.apply(@refined.shape, @refined.origins, @refined.bottom_up, @best_of, @table.shape.costs)
   Narrowed<Problem, Label>.of(@table, refined, demands)
 }
 
-fn Table.rules_for<Problem: Key + Copy + Owned + Shown, Label: Key + Copy + Owned + Shown, Test: Owned, E>(
-  self,
+fn rules_for<Problem: Key + Copy + Owned + Shown, Label: Key + Copy + Owned + Shown, Test: Owned, E>(
+  table: Table<Problem, Label>,
   conditions: [Condition<Test>],
   marks: fn(Test, Problem, Label) -> Bool fails E,
 ) -> Rules fails InvalidBounds | E {
   claim if succeeds { follow(result.demands, [], conditions) }
 
   check_bounds(conditions)
-  var wanted = Rules.new(@labels.size)
+  var wanted = Rules.new(table.labels.size)
   for condition in conditions {
-    is_marked = @marked_by((problem, label) => marks(condition.test, problem, label))
+    is_marked = table.marked_by((problem, label) => marks(condition.test, problem, label))
     wanted.add(Demand { is_marked, least: condition.least, most: condition.most })
   }
 
@@ -133,22 +127,6 @@ fn check_bounds<Test: Owned>(conditions: [Condition<Test>]) fails InvalidBounds 
 
 spec fn Condition.is_valid(self) -> Bool {
   @least >= 0 and if @most is some(most) { most >= 0 and @least <= most }
-}
-
-// Whether each alternative passes a test.
-fn Table.marked_by<Problem: Key + Copy + Owned + Shown, Label: Key + Copy + Owned + Shown, E>(
-  self,
-  passes: fn(Problem, Label) -> Bool fails E,
-) -> List<Bool> fails E {
-  var is_marked = List.filled(@labels.size, false)
-  for number in 0..@shape.problem_count() {
-    problem = @problems.key_at(number)
-    for alternative in @shape.first_alternative(number)..@shape.alternatives_end(number) {
-      is_marked[alternative] = passes(problem, @labels[alternative])
-    }
-  }
-
-  is_marked
 }
 
 // A solution that's dearer than the best may cost too much for an Int, but its extra cost has to be

@@ -2,7 +2,7 @@
 
 pub module
 
-part assembly, discovery, failures, narrowed, narrowing, proofs/assembly, proofs/ranking
+part assembly, discovery, failures, narrowed, narrowing, table, proofs/assembly, proofs/ranking
 
 import big { Nat }
 import ./core/cheapest { Cheapest }
@@ -67,27 +67,6 @@ pub fn solve<Problem: Key + Copy + Owned + Shown, Label: Key + Copy + Owned + Sh
   route_to = routes.find_all(table.shape, best_of, bottom_up)
   Solutions { table: Frozen.of(table), bottom_up, best_of, route_to }
 }
-
-fn Table.bottom_up_order(self) -> List<u32> fails Loop {
-  claim if succeeds { @shape.is_bottom_up(result) }
-
-  // The subproblems that are shown really form a loop.
-  claim if fails Loop(shown) {
-    any numbers: List<u32> {
-      @shape.is_loop(numbers)
-        and shown.problems.size == numbers.size
-        and every at, number in numbers {
-          number < @problems.size and shown.problems[at] == @name_of(number)
-        }
-    }
-  }
-
-  @shape.bottom_up_order() catch cycle {
-    fail Loop { problems: cycle.nodes.map(number => @name_of(number)) }
-  }
-}
-
-fn Table.name_of(self, number: Size) -> Text { "{@problems.key_at(number)}" }
 
 // The lowest cost of any solution, or none if there's no solution.
 pub fn Solutions.best_cost(self) -> Int? {
@@ -159,35 +138,6 @@ pub type Ranking<Problem: Key + Copy + Owned + Shown, Label: Key + Copy + Owned 
   claim @solutions.table.are_cheapest(@given)
   claim @ranks.is_sound(@solutions.table.shape, @solutions.best_of)
   claim @given.size == @next_rank and @solutions.are_first_versions(@ranks, @given, @traces)
-
-// Each of these trees is a solution, no two have the same tree of labels, and none is cheaper than
-// an earlier one.
-spec fn Table.is_ranking(self, trees: [Tree<Problem, Label>]) -> Bool {
-  every at, later in trees {
-    @has_solution(later) and every earlier in 0..at {
-      not tree.look_alike(trees[earlier], later) and trees[earlier].cost() <= later.cost()
-    }
-  }
-}
-
-// No solution that's missing from these trees is cheaper than one of them.
-spec fn Table.are_cheapest(self, trees: [Tree<Problem, Label>]) -> Bool {
-  every plan: Plan {
-    if @is_missing(plan, trees) {
-      every listed in trees { listed.cost() <= @shape.plan_cost(plan) }
-    }
-  }
-}
-
-spec fn Table.are_all(self, trees: [Tree<Problem, Label>]) -> Bool {
-  every plan: Plan { not @is_missing(plan, trees) }
-}
-
-// Whether the plan is a solution that none of these trees shows.
-spec fn Table.is_missing(self, plan: Plan, trees: [Tree<Problem, Label>]) -> Bool {
-  @shape.is_solved_by(hypergraph.goal, plan)
-    and every listed in trees { not @spells(listed, hypergraph.goal, plan) }
-}
 
 pub Ranking<Problem, Label> is Iterator {
   // After a failure it stays where it was, so that no solution is skipped unnoticed.

@@ -2,17 +2,26 @@
 
 part of recurrence
 
-spec fn Table.has_nodes_for(self, subtrees: [Subtree], nodes: [Node<Problem, Label>]) -> Bool {
-  nodes.size == subtrees.size and every at, subtree in subtrees { @is_node_for(subtree, nodes[at]) }
+spec fn has_nodes_for<Problem: Key + Copy + Owned + Shown, Label: Key + Copy + Owned + Shown>(
+  table: Table<Problem, Label>,
+  subtrees: [Subtree],
+  nodes: [Node<Problem, Label>],
+) -> Bool {
+  nodes.size == subtrees.size
+    and every at, subtree in subtrees { is_node_for(table, subtree, nodes[at]) }
 }
 
-spec fn Table.is_node_for(self, subtree: Subtree, node: Node<Problem, Label>) -> Bool {
+spec fn is_node_for<Problem: Key + Copy + Owned + Shown, Label: Key + Copy + Owned + Shown>(
+  table: Table<Problem, Label>,
+  subtree: Subtree,
+  node: Node<Problem, Label>,
+) -> Bool {
   alternative = subtree.derivation.alternative
-  subtree.pick.problem < @problems.size
-    and alternative < @labels.size
-    and node.problem == @problems.key_at(subtree.pick.problem)
-    and node.label == @labels[alternative]
-    and node.own_cost == @shape.own_cost(alternative)
+  subtree.pick.problem < table.problems.size
+    and alternative < table.labels.size
+    and node.problem == table.problems.key_at(subtree.pick.problem)
+    and node.label == table.labels[alternative]
+    and node.own_cost == table.shape.own_cost(alternative)
     and node.children == subtree.children
 }
 
@@ -23,7 +32,7 @@ proof fn nodes_spell_plan<Problem: Key + Copy + Owned + Shown, Label: Key + Copy
   shown: Tree<Problem, Label>,
 ) {
   require derivation.are_linked(table.shape, subtrees),
-    table.has_nodes_for(subtrees, tree.nodes_of(shown))
+    has_nodes_for(table, subtrees, tree.nodes_of(shown))
   decreases tree.root_of(shown)
   claim table.spells(
     shown,
