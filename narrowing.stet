@@ -129,11 +129,6 @@ spec fn Condition.is_valid(self) -> Bool {
   @least >= 0 and if @most is some(most) { most >= 0 and @least <= most }
 }
 
-// A solution that's dearer than the best may cost too much for an Int, but its extra cost has to be
-// exact. An i128 holds the sum of a cost this high for each of the 2^32 needs that a table can
-// have.
-const highest_subtree_cost: i128 = 1_000_000 * i128(Int.max_value())
-
 fn Narrowed.of(
   take table: Frozen<Table<Problem, Label>>,
   take refined: Refinement,
@@ -148,25 +143,10 @@ fn Narrowed.of(
     identical(result.table, old table) and identical(result.demands, old demands)
   }
 
-  // A helper only adds up some of an alternative's needs, and the rest may bring the total back.
-  best_of = cheapest.find_all(
-    refined.shape,
-    refined.bottom_up,
-    (node, cost) => cost <= highest_subtree_cost or refined.is_helper(node),
-  ) catch e {
-    fail table.overflow_at(refined, e.problem)
-  }
-
-  route_to = routes.find_all(refined.shape, best_of, refined.bottom_up)
-  if refined.overflow_in_best(best_of, route_to) is some(node) {
-    fail table.overflow_at(refined, node)
+  (best_of, route_to) = refined.search() catch e {
+    fail CostOverflow { problem: "{table.problem_of(e.origin)}" }
   }
 
   best_steps = refined.best_steps(best_of, route_to, table.labels.size)
   Narrowed { table, refined, best_of, route_to, best_steps, demands }
-}
-
-fn Table.overflow_at(self, refined: Refinement, node: Size) -> CostOverflow {
-  origin = refined.first_origin(node) else panic("a helper's cost isn't refused")
-  CostOverflow { problem: "{@problem_of(origin)}" }
 }

@@ -104,22 +104,50 @@ pub fn Refinement.of(binary: BinaryTable, costs: [Int]) -> Refinement {
 
 // One of the user's alternatives that this node has, or none for a helper. The node has to have a
 // solution.
-pub fn Refinement.first_origin(self, node: Size) -> Size? {
-  @origins[@shape.first_alternative(node)]
-}
+fn Refinement.first_origin(self, node: Size) -> Size? { @origins[@shape.first_alternative(node)] }
 
 pub fn Refinement.is_helper(self, node: Size) -> Bool { @first_origin(node) is none }
 
-// The node of a subtree of the best tree whose cost doesn't fit in an Int, or none if they all fit.
-pub fn Refinement.overflow_in_best(self, best_of: [Cheapest?], route_to: [Route?]) -> Size? {
+// Narrowing is refused for a cost of the subproblem that has this alternative of the user's.
+pub data TooCostly { origin: Size }
+
+// A solution that's dearer than the best may cost too much for an Int, but its extra cost has to be
+// exact. An i128 holds the sum of a cost this high for each of the 2^32 needs that a table can
+// have.
+const highest_subtree_cost: i128 = 1_000_000 * i128(Int.max_value())
+
+// Finds each node's cheapest solution and its route from the goal. This is the one place where
+// narrowing is refused for a cost, which happens in two cases:
+// - The cheapest solution of a node costs more than `highest_subtree_cost`. That counts any node
+//   that a solution uses, since the others have no alternatives.
+// - The best tree, or one of its subtrees, has a cost that doesn't fit in an Int.
+//
+// A helper is never refused. It only adds up some of an alternative's needs, and the rest may bring
+// the total back.
+pub fn Refinement.search(self) -> (List<Cheapest?>, List<Route?>) fails TooCostly {
+  claim if succeeds and @shape.is_bottom_up(@bottom_up) {
+    cheapest.is_optimal(@shape, result.0) and routes.are_shortest(@shape, result.0, result.1)
+  }
+
+  best_of = cheapest.find_all(
+    @shape,
+    @bottom_up,
+    (node, cost) => cost <= highest_subtree_cost or @is_helper(node),
+  ) catch e {
+    fail TooCostly { origin: @first_origin(e.problem) else panic("a helper's cost isn't refused") }
+  }
+
+  route_to = routes.find_all(@shape, best_of, @bottom_up)
   for node in @bottom_up {
     best = best_of[node] else continue
-    if Int.of(best.cost) is none and route_to[node]?.is_in_best == true and not @is_helper(node) {
-      return node
+    if Int.of(best.cost) is none
+        and route_to[node]?.is_in_best == true
+        and @first_origin(node) is some(origin) {
+      fail TooCostly { origin }
     }
   }
 
-  none
+  (best_of, route_to)
 }
 
 // For each of the user's alternatives, the step with the best route of those that stand for it.
