@@ -1,7 +1,49 @@
-// A narrowed recurrence's answers. Each means what it does for Solutions, among the solutions that
-// are left.
+// A narrowed recurrence and its answers. Each means what it does for Solutions, among the solutions
+// that are left.
 
 part of recurrence
+
+// The solutions of a recurrence that meet some conditions.
+pub type Narrowed<Problem: Key + Copy + Owned + Shown, Label: Key + Copy + Owned + Shown> {
+  table: Frozen<Table<Problem, Label>>,
+  refined: Refinement,
+  // These two are about the nodes of `refined`.
+  best_of: List<Cheapest?>,
+  route_to: List<Route?>,
+  // For each of the user's alternatives, the cheapest step that stands for it in any solution.
+  best_steps: List<Step?>,
+  // Every condition that it has been narrowed by.
+  demands: ProofOnly<List<Demand>>,
+}
+  // It has exactly those of the user's solutions that meet every condition, and none twice.
+  claim every outline: Outline {
+    @refined.has_solution(outline) == @table.allows(@demands, outline)
+  }
+  claim @refined.is_sound(@table.shape.costs)
+  claim cheapest.is_optimal(@refined.shape, @best_of)
+  claim routes.are_shortest(@refined.shape, @best_of, @route_to)
+
+fn Narrowed.of(
+  take table: Frozen<Table<Problem, Label>>,
+  take refined: Refinement,
+  take demands: ProofOnly<List<Demand>>,
+) -> Narrowed<Problem, Label> fails CostOverflow {
+  proved require refined.is_sound(table.shape.costs)
+  proved require every outline: Outline {
+    refined.has_solution(outline) == table.allows(demands, outline)
+  }
+
+  claim if succeeds {
+    identical(result.table, old table) and identical(result.demands, old demands)
+  }
+
+  (best_of, route_to) = refined.search() catch e {
+    fail CostOverflow { problem: "{table.problem_of(e.origin)}" }
+  }
+
+  best_steps = refined.best_steps(best_of, route_to, table.labels.size)
+  Narrowed { table, refined, best_of, route_to, best_steps, demands }
+}
 
 // The lowest cost of any solution that's left, or none if none is.
 pub fn Narrowed.best_cost(self) -> Int? {
@@ -46,24 +88,6 @@ pub fn Narrowed.top(self, limit: Size) -> List<Tree<Problem, Label>> fails CostO
 // out when it's asked for.
 pub fn Narrowed.ranked(self) -> NarrowedRanking<Problem, Label> {
   NarrowedRanking { narrowed: self, ranks: Ranks.new(), next_rank: 0 }
-}
-
-pub type NarrowedRanking<Problem: Key + Copy + Owned + Shown, Label: Key + Copy + Owned + Shown> {
-  narrowed: read Narrowed<Problem, Label>,
-  ranks: Ranks,
-  next_rank: Size,
-}
-
-pub NarrowedRanking<Problem, Label> is Iterator {
-  // After a failure it stays where it was, so that no solution is skipped unnoticed.
-  fn next(edit self) -> Tree<Problem, Label>? fails CostOverflow {
-    if @narrowed.best_cost() is none { return none }
-    if not @ranks.reach(@narrowed.refined.shape, @narrowed.best_of, @next_rank) { return none }
-
-    found = @narrowed.assemble(@next_rank, :ranked(@ranks))
-    @next_rank += 1
-    found
-  }
 }
 
 // The cheapest solution that's left and costs strictly more than the narrowed best, or none if

@@ -14,26 +14,6 @@ pub fn forbid<Test: Owned>(take test: Test) -> Condition<Test> { Condition { tes
 // A marked choice has to be made at least once.
 pub fn insist<Test: Owned>(take test: Test) -> Condition<Test> { Condition { test, least: 1 } }
 
-// The solutions of a recurrence that meet some conditions.
-pub type Narrowed<Problem: Key + Copy + Owned + Shown, Label: Key + Copy + Owned + Shown> {
-  table: Frozen<Table<Problem, Label>>,
-  refined: Refinement,
-  // These two are about the nodes of `refined`.
-  best_of: List<Cheapest?>,
-  route_to: List<Route?>,
-  // For each of the user's alternatives, the cheapest step that stands for it in any solution.
-  best_steps: List<Step?>,
-  // Every condition that it has been narrowed by.
-  demands: ProofOnly<List<Demand>>,
-}
-  // It has exactly those of the user's solutions that meet every condition, and none twice.
-  claim every outline: Outline {
-    @refined.has_solution(outline) == @table.allows(@demands, outline)
-  }
-  claim @refined.is_sound(@table.shape.costs)
-  claim cheapest.is_optimal(@refined.shape, @best_of)
-  claim routes.are_shortest(@refined.shape, @best_of, @route_to)
-
 // Whether `demands` has the earlier ones, and then one with the bounds of each condition.
 spec fn follow<Test: Owned>(
   demands: [Demand],
@@ -127,26 +107,4 @@ fn check_bounds<Test: Owned>(conditions: [Condition<Test>]) fails InvalidBounds 
 
 spec fn Condition.is_valid(self) -> Bool {
   @least >= 0 and if @most is some(most) { most >= 0 and @least <= most }
-}
-
-fn Narrowed.of(
-  take table: Frozen<Table<Problem, Label>>,
-  take refined: Refinement,
-  take demands: ProofOnly<List<Demand>>,
-) -> Narrowed<Problem, Label> fails CostOverflow {
-  proved require refined.is_sound(table.shape.costs)
-  proved require every outline: Outline {
-    refined.has_solution(outline) == table.allows(demands, outline)
-  }
-
-  claim if succeeds {
-    identical(result.table, old table) and identical(result.demands, old demands)
-  }
-
-  (best_of, route_to) = refined.search() catch e {
-    fail CostOverflow { problem: "{table.problem_of(e.origin)}" }
-  }
-
-  best_steps = refined.best_steps(best_of, route_to, table.labels.size)
-  Narrowed { table, refined, best_of, route_to, best_steps, demands }
 }

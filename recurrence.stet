@@ -2,7 +2,8 @@
 
 pub module
 
-part assembly, discovery, failures, narrowed, narrowing, table, proofs/assembly, proofs/ranking
+part assembly, choice, discovery, failures, narrowed, narrowing, ranking, table
+part proofs/assembly, proofs/ranking
 
 import big { Nat }
 import ./core/cheapest { Cheapest }
@@ -126,48 +127,6 @@ pub fn Solutions.ranked(self) -> Ranking<Problem, Label> {
   }
 }
 
-pub type Ranking<Problem: Key + Copy + Owned + Shown, Label: Key + Copy + Owned + Shown> {
-  solutions: read Solutions<Problem, Label>,
-  ranks: Ranks,
-  next_rank: Size,
-  // Every tree that `next` has returned, and how each was built.
-  given: ProofOnly<List<Tree<Problem, Label>>>,
-  traces: ProofOnly<List<Trace>>,
-}
-  claim @solutions.table.is_ranking(@given)
-  claim @solutions.table.are_cheapest(@given)
-  claim @ranks.is_sound(@solutions.table.shape, @solutions.best_of)
-  claim @given.size == @next_rank and @solutions.are_first_versions(@ranks, @given, @traces)
-
-pub Ranking<Problem, Label> is Iterator {
-  // After a failure it stays where it was, so that no solution is skipped unnoticed.
-  fn next(edit self) -> Tree<Problem, Label>? fails CostOverflow {
-    claim identical(@solutions, old @solutions)
-    claim identical(
-      @given,
-      if succeeds and result is some(next) { old @given + [next] } else { old @given },
-    )
-
-    // It only ends when it has given every solution.
-    claim if succeeds and result is none { @solutions.table.are_all(@given) }
-
-    shape = @solutions.table.shape
-    best_of = @solutions.best_of
-    if @solutions.best_cost() is none or not @ranks.reach(shape, best_of, @next_rank) {
-      proof first_versions_are_cheapest(@solutions, @ranks, @given, @traces)
-      return none
-    }
-
-    found = @solutions.assemble(@next_rank, :ranked(@ranks))
-    @next_rank += 1
-    @given = proof_only(@given + [found.tree])
-    @traces = proof_only(@traces + [found.trace])
-    proof first_versions_are_ranking(@solutions, @ranks, @given, @traces)
-    proof first_versions_are_cheapest(@solutions, @ranks, @given, @traces)
-    found.tree
-  }
-}
-
 // The cheapest solution that costs strictly more than the best, or none if no solution does. If
 // several have that cost, it's the same one each time.
 pub fn Solutions.runner_up(self) -> Tree<Problem, Label>? fails CostOverflow {
@@ -276,17 +235,6 @@ pub fn Solutions.extra_cost(self, problem: Problem, label: Label) -> i128? {
   }
 
   @extra_cost_of(try @table.find_step(problem, label))
-}
-
-// An alternative, and the extra cost of insisting on it, which is none if no solution chooses it.
-pub data Choice<Label> { label: Label, own_cost: Int, extra_cost: i128? }
-
-// Without this, an importer couldn't print a choice whose label holds text or a list.
-Choice<Label: Shown> is Shown {
-  fn text(self) -> Text {
-    extra = if @extra_cost is some(cost) { "some({cost})" } else { "none" }
-    "Choice \{ label: {@label}, own_cost: {@own_cost}, extra_cost: {extra} }"
-  }
 }
 
 // A subproblem's alternatives, in the order that they were added. It's empty for a subproblem that
