@@ -183,9 +183,7 @@ pub fn Narrowed.count_best(self) -> Nat {
 
 // The sum of products that `Solutions.evaluate` describes, over the solutions that are left.
 // `weigh` is only given alternatives that one of those chooses, but may be given them many times.
-//
-// A helper has no weight to start its product with, so it starts with its first need's value.
-// That's copied if a bound has given it another use.
+// A product that several of them share may be copied, so the values have to allow that.
 pub fn Narrowed.evaluate<Problem: Key + Copy + Owned + Shown, Label: Key + Copy + Owned + Shown, Value: Owned + Copy, E>(
   self,
   weigh: fn(Problem, Label, Int) -> Value fails E,
@@ -197,13 +195,15 @@ pub fn Narrowed.evaluate<Problem: Key + Copy + Owned + Shown, Label: Key + Copy 
     @refined.shape,
     @refined.bottom_up,
     step => @extra_cost_of(step) is not none,
-    step => {
-      origin = try @refined.origins[step.alternative]
+    (step, edit values) => {
+      needs = @refined.shape.needs_of(step.alternative)
+
+      // A helper stands for none of the user's alternatives, so it has nothing to weigh.
+      origin = @refined.origins[step.alternative] else return values.product(needs, times)
       problem = @table.problems.key_at(owners[origin])
-      some(weigh(problem, @table.labels[origin], @table.shape.costs[origin]))
+      weight = weigh(problem, @table.labels[origin], @table.shape.costs[origin])
+      values.multiply(weight, needs, times)
     },
-    value => value,
-    times,
     plus,
   )
 }

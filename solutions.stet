@@ -241,16 +241,15 @@ pub fn Solutions.evaluate<Problem: Key + Copy + Owned + Shown, Label: Key + Copy
   times: fn(take Value, Value) -> Value fails E,
   plus: fn(take Value, Value) -> Value fails E,
 ) -> Value? fails E {
-  evaluation.evaluate(
+  evaluation.evaluate<Value>(
     @table.shape,
     @bottom_up,
     step => @extra_cost_of(step) is not none,
-    step => {
+    (step, edit values) => {
       problem = @table.problems.key_at(step.problem)
-      weigh(problem, @table.labels[step.alternative], @table.shape.costs[step.alternative])
+      weight = weigh(problem, @table.labels[step.alternative], @table.shape.costs[step.alternative])
+      values.multiply(weight, @table.shape.needs_of(step.alternative), times)
     },
-    _ => panic("every alternative has a weight"),
-    times,
     plus,
   )
 }
