@@ -37,7 +37,8 @@ pub fn Schedule.of(shape: Hypergraph, bottom_up: [u32], includes: fn(Step) -> Bo
   Schedule { is_included, uses, order }
 }
 
-type Rival = by_stage | by_height | by_size
+// The orders that are tried against the table's own, each named for the function that makes it.
+type Rival = furthest_first | lowest_first | largest_first
 
 fn leanest_order(needs: Graph, uses: [u32], take given: List<u32>) -> List<u32> {
   // Looking for a better order can take longer than evaluating does. So one will do if it holds no
@@ -51,11 +52,14 @@ fn leanest_order(needs: Graph, uses: [u32], take given: List<u32>) -> List<u32> 
     if fewest <= few_enough { break }
 
     order = match rival {
-      :by_stage => furthest_first(stages, leanest)
-      :by_height => lowest_first(needs, leanest)
-      :by_size => largest_first(needs, uses, leanest)
+      :furthest_first => furthest_first(stages, leanest)
+      :lowest_first => lowest_first(needs, leanest)
+      :largest_first => largest_first(needs, uses, leanest)
     }
 
+    // A rival wins a tie because it goes by the recurrence's shape, where the table's order goes by
+    // how the user happened to list the alternatives. Either holds as many values, but the choice
+    // decides the order in which the user's functions are called.
     held = most_held(needs, order)
     if held <= fewest {
       fewest = held
