@@ -45,6 +45,17 @@ fn Narrowed.of(
   Narrowed { table, refined, best_of, route_to, best_steps, demands }
 }
 
+fn Narrowed.answers(self) -> Answers<Problem, Label> {
+  Answers<Problem, Label> {
+    table: @table,
+    shape: @refined.shape,
+    bottom_up: @refined.bottom_up,
+    best_of: @best_of,
+    route_to: @route_to,
+    narrowed: self,
+  }
+}
+
 // The lowest cost of any solution that's left, or none if none is.
 pub fn Narrowed.best_cost(self) -> Int? {
   spec costs = @table.shape.costs
@@ -68,7 +79,7 @@ pub fn Narrowed.best_cost(self) -> Int? {
     )
   }
 
-  Int((try @best_of[hypergraph.goal]).cost)
+  @answers().best_cost()
 }
 
 // The cheapest solution that's left. If the best before narrowing is left, it's that one.
@@ -128,7 +139,7 @@ pub fn Narrowed.margin(self) -> i128? {
     }
   }
 
-  @extra_cost_of(try routes.runner_up_step(@refined.shape, @best_of, @route_to))
+  @answers().margin()
 }
 
 // The cheapest solution that's left and chooses `label` for `problem` at least once, or none if
@@ -145,7 +156,7 @@ fn Narrowed.assemble_through(self, step: Step) -> Tree<Problem, Label> fails Cos
 // How much more than the narrowed best it costs to make this choice, or none if no solution that's
 // left makes it.
 pub fn Narrowed.extra_cost(self, problem: Problem, label: Label) -> i128? {
-  @extra_cost_of(try @best_step(problem, label))
+  @answers().extra_cost(problem, label)
 }
 
 fn Narrowed.best_step(self, problem: Problem, label: Label) -> Step? {
@@ -154,32 +165,14 @@ fn Narrowed.best_step(self, problem: Problem, label: Label) -> Step? {
 
 // All of a subproblem's alternatives, even those that no remaining solution chooses.
 pub fn Narrowed.choices(self, problem: Problem) -> List<Choice<Label>> {
-  var choices = List<Choice<Label>>()
-  number = @table.problems.position(problem) else return choices
-  for alternative in @table.shape.first_alternative(number)..@table.shape.alternatives_end(number) {
-    choices.push(Choice<Label> {
-      label: @table.labels[alternative],
-      own_cost: @table.shape.costs[alternative],
-      extra_cost: if @best_steps[alternative] is some(step) { @extra_cost_of(step) } else { none },
-    })
-  }
-
-  choices
-}
-
-fn Narrowed.extra_cost_of(self, step: Step) -> i128? {
-  routes.through(@refined.shape, @best_of, @route_to, step)?.extra_cost
+  @answers().choices(problem)
 }
 
 // How many solutions are left, exactly.
-pub fn Narrowed.count(self) -> Nat {
-  evaluation.count(@refined.shape, @refined.bottom_up, step => @extra_cost_of(step) is not none)
-}
+pub fn Narrowed.count(self) -> Nat { @answers().count() }
 
 // How many of them tie for the narrowed best cost.
-pub fn Narrowed.count_best(self) -> Nat {
-  evaluation.count(@refined.shape, @refined.bottom_up, step => @extra_cost_of(step) == 0)
-}
+pub fn Narrowed.count_best(self) -> Nat { @answers().count_best() }
 
 // The sum of products that `Solutions.evaluate` describes, over the solutions that are left.
 // `weigh` is only given alternatives that one of those chooses, but may be given them many times.
@@ -190,11 +183,12 @@ pub fn Narrowed.evaluate<Problem: Key + Copy + Owned + Shown, Label: Key + Copy 
   times: fn(take Value, Value) -> Value fails E,
   plus: fn(take Value, Value) -> Value fails E,
 ) -> Value? fails E {
+  answers = @answers()
   owners = @table.shape.owners()
   evaluation.evaluate<Value>(
     @refined.shape,
     @refined.bottom_up,
-    step => @extra_cost_of(step) is not none,
+    step => answers.extra_cost_of(step) is not none,
     (step, edit values) => {
       needs = @refined.shape.needs_of(step.alternative)
 

@@ -2,7 +2,7 @@
 
 pub module
 
-part assembly, choice, discovery, failures, narrowed, narrowing, ranking, solutions, table
+part answers, assembly, choice, discovery, failures, narrowed, narrowing, ranking, solutions, table
 part proofs/assembly, proofs/ranking
 
 import big { Nat }

@@ -16,6 +16,17 @@ pub type Solutions<Problem: Key + Copy + Owned + Shown, Label: Key + Copy + Owne
   }
   claim routes.are_shortest(@table.shape, @best_of, @route_to)
 
+fn Solutions.answers(self) -> Answers<Problem, Label> {
+  Answers<Problem, Label> {
+    table: @table,
+    shape: @table.shape,
+    bottom_up: @bottom_up,
+    best_of: @best_of,
+    route_to: @route_to,
+    narrowed: none,
+  }
+}
+
 // The lowest cost of any solution, or none if there's no solution.
 pub fn Solutions.best_cost(self) -> Int? {
   claim every plan: Plan {
@@ -26,7 +37,7 @@ pub fn Solutions.best_cost(self) -> Int? {
     cheapest.no_plan_is_cheaper(@table.shape, @best_of, hypergraph.goal, plan)
   }
 
-  Int((try @best_of[hypergraph.goal]).cost)
+  @answers().best_cost()
 }
 
 // The cheapest solution, or none if there's no solution. Where a subproblem's alternatives tie, it
@@ -137,7 +148,7 @@ pub fn Solutions.margin(self) -> i128? {
     routes.no_plan_is_between(@table.shape, @best_of, @route_to, step, hypergraph.goal, plan)
   }
 
-  @extra_cost_of(try routes.runner_up_step(@table.shape, @best_of, @route_to))
+  @answers().margin()
 }
 
 // The cheapest solution that chooses `label` for `problem` at least once, or none if no solution
@@ -153,7 +164,7 @@ pub fn Solutions.best_through(self, problem: Problem, label: Label) -> Tree<Prob
   }
 
   step = try @table.find_step(problem, label)
-  if @extra_cost_of(step) is none { return none }
+  if @answers().extra_cost_of(step) is none { return none }
   chain = routes.detour(@table.shape, @route_to, step)
   found = @assemble(routes.detour_version, :detour(chain))
   proof routes.detour_reaches_target(
@@ -181,7 +192,7 @@ pub fn Solutions.extra_cost(self, problem: Problem, label: Label) -> i128? {
     }
   }
 
-  @extra_cost_of(try @table.find_step(problem, label))
+  @answers().extra_cost(problem, label)
 }
 
 // A subproblem's alternatives, in the order that they were added. It's empty for a subproblem that
@@ -201,33 +212,15 @@ pub fn Solutions.choices(self, problem: Problem) -> List<Choice<Label>> {
       and choice.own_cost == @table.shape.own_cost(step.alternative)
   }
 
-  var choices = List<Choice<Label>>()
-  number = @table.problems.position(problem) else return choices
-  for alternative in @table.shape.first_alternative(number)..@table.shape.alternatives_end(number) {
-    choices.push(Choice<Label> {
-      label: @table.labels[alternative],
-      own_cost: @table.shape.costs[alternative],
-      extra_cost: @extra_cost_of(Step { problem: number, alternative }),
-    })
-  }
-
-  choices
-}
-
-fn Solutions.extra_cost_of(self, step: Step) -> i128? {
-  routes.through(@table.shape, @best_of, @route_to, step)?.extra_cost
+  @answers().choices(problem)
 }
 
 // How many solutions there are, exactly. The number's size can double with each level of a
 // recurrence that branches, so for a huge one, use `evaluate` to count by a modulus.
-pub fn Solutions.count(self) -> Nat {
-  evaluation.count(@table.shape, @bottom_up, step => @extra_cost_of(step) is not none)
-}
+pub fn Solutions.count(self) -> Nat { @answers().count() }
 
 // How many solutions tie for the best cost.
-pub fn Solutions.count_best(self) -> Nat {
-  evaluation.count(@table.shape, @bottom_up, step => @extra_cost_of(step) == 0)
-}
+pub fn Solutions.count_best(self) -> Nat { @answers().count_best() }
 
 // Answers a question of your own. A solution's value is the product of its alternatives' weights,
 // and this returns the sum of those values, or none if there's no solution.
@@ -241,10 +234,13 @@ pub fn Solutions.evaluate<Problem: Key + Copy + Owned + Shown, Label: Key + Copy
   times: fn(take Value, Value) -> Value fails E,
   plus: fn(take Value, Value) -> Value fails E,
 ) -> Value? fails E {
+  // This differs from `Narrowed.evaluate` because every step here has a weight to start its product
+  // with, so the values needn't be ones that can be copied.
+  answers = @answers()
   evaluation.evaluate<Value>(
     @table.shape,
     @bottom_up,
-    step => @extra_cost_of(step) is not none,
+    step => answers.extra_cost_of(step) is not none,
     (step, edit values) => {
       problem = @table.problems.key_at(step.problem)
       weight = weigh(problem, @table.labels[step.alternative], @table.shape.costs[step.alternative])
