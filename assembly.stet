@@ -3,42 +3,47 @@
 part of recurrence
 
 // The search that numbered the versions.
-type Source = cheapest | ranked(read Ranks) | detour(read Map<Size, Derivation>)
+type Search = cheapest | ranked(read Ranks) | detour(read Map<Size, Derivation>)
 
 // A tree, and for proofs, how it was built.
 type Assembled<Problem: Owned, Label: Owned> { tree: Tree<Problem, Label>, trace: ProofOnly<Trace> }
 
 // Builds the tree for one version of the goal.
-fn Solutions.assemble(self, version: Size, source: Source) -> Assembled<Problem, Label>
+fn Answers.assemble(self, version: Size, search: Search) -> Assembled<Problem, Label>
     fails CostOverflow {
-  claim if succeeds { result.trace.builds(@table.shape, version) }
-  claim if succeeds {
+  claim if succeeds and @narrowed is none { result.trace.builds(@table.shape, version) }
+  claim if succeeds and @narrowed is none {
     @table.spells(result.tree, hypergraph.goal, result.trace.plan())
   }
 
   claim if succeeds {
-    every subtree in result.trace.subtrees { @is_derived(source, subtree.pick, subtree.derivation) }
+    every subtree in result.trace.subtrees { @is_derived(search, subtree.pick, subtree.derivation) }
   }
 
   start = Pick { problem: hypergraph.goal, version }
   var forest = Forest<Problem, Label>.new(), built = Map<Pick, Size>()
-  var stack: List<Subtree> = [
-    Subtree { pick: start, derivation: @derive(source, start), children: [] },
-  ]
+  var stack: List<Subtree> = [@start_subtree(search, start)]
   spec var done: [Subtree] = []
-  while stack.pop() is some(popped) {
-    invariant derivation.are_linked(@table.shape, done)
-      and has_nodes_for(@table, done, forest.nodes)
-    invariant every pick, at in built { at < done.size and done[at].pick == pick }
-    invariant every subtree in stack { subtree.has_children_in(@table.shape, done, done.size) }
-    invariant every subtree in stack { @is_derived(source, subtree.pick, subtree.derivation) }
-    invariant every subtree in done { @is_derived(source, subtree.pick, subtree.derivation) }
+  while not stack.is_empty() {
+    invariant if @narrowed is none {
+      derivation.are_linked(@table.shape, done) and has_nodes_for(@table, done, forest.nodes)
+    }
 
-    var top = take popped
-    if @next_missing(edit top, built) is some(pick) {
-      stack.push(top)
-      stack.push(Subtree { pick, derivation: @derive(source, pick), children: [] })
-    } else {
+    invariant done.size == forest.nodes.size
+    invariant every pick, at in built { at < done.size and done[at].pick == pick }
+    invariant every subtree in stack {
+      if @narrowed is none {
+        subtree.follows_derivation(@table.shape)
+          and subtree.has_children_in(@table.shape, done, done.size)
+      }
+    }
+
+    invariant every subtree in stack { @is_derived(search, subtree.pick, subtree.derivation) }
+    invariant every subtree in done { @is_derived(search, subtree.pick, subtree.derivation) }
+
+    if stack[stack.size - 1].next_missing(built) is some(pick) {
+      stack.push(@start_subtree(search, pick))
+    } else if stack.pop() is some(top) {
       spec done = done + [top]
       built[top.pick] = @add_node(edit forest, top)
     }
@@ -46,74 +51,79 @@ fn Solutions.assemble(self, version: Size, source: Source) -> Assembled<Problem,
 
   root = built[start]
   whole = forest.into_tree(root)
-  proof nodes_spell_plan(@table, done, whole)
+  proof if @narrowed is none { nodes_spell_plan(@table, done, whole) }
   Assembled { tree: whole, trace: proof_only(Trace { subtrees: done, root }) }
 }
 
-// Says what a version is made of.
-fn Solutions.derive(self, source: Source, pick: Pick) -> Derivation {
-  claim @is_derived(source, pick, result)
+// Says which of the user's alternatives a version starts with, and what its children have to be.
+// This is all that narrowing changes about building a tree.
+fn Answers.start_subtree(self, search: Search, pick: Pick) -> Subtree {
+  claim result.pick == pick and result.children.is_empty()
+  claim @is_derived(search, pick, result.derivation)
+  claim if @narrowed is none { result.follows_derivation(@table.shape) }
 
-  source.derive(@table.shape, @best_of, pick)
+  derived = @derive(search, pick)
+  var parts = derived.parts(@shape), problem = pick.problem, alternative = derived.alternative
+  if @narrowed is some(narrowed) {
+    alternative = narrowed.refined.origins[alternative] else panic("a helper has no subtree")
+    problem = @table.shape.owner_of(alternative)
+    @look_through_helpers(narrowed.refined, search, edit parts)
+  }
+
+  Subtree { pick, derivation: proof_only(derived), problem, alternative, parts, children: [] }
 }
 
-fn Source.derive(self, shape: Hypergraph, best_of: [Cheapest?], pick: Pick) -> Derivation {
-  if pick.version == 0 { return derivation.cheapest_of(shape, best_of, pick.problem) }
+// Replaces a helper with the parts that it joins, until none is left. Only the first part can be
+// one, so the list is grown in reverse.
+fn Answers.look_through_helpers(self, refined: Refinement, search: Search, edit parts: List<Pick>) {
+  parts.reverse()
+  while parts.last() is some(first) and refined.is_helper(first.problem) {
+    joined = @derive(search, first).parts(@shape)
+    _ = parts.pop()
+    for part in reverse joined { parts.push(part) }
+  }
 
-  match self {
+  parts.reverse()
+}
+
+// Says what a version is made of.
+fn Answers.derive(self, search: Search, pick: Pick) -> Derivation {
+  claim @is_derived(search, pick, result)
+
+  if pick.version == 0 {
+    return derivation.cheapest_of(@shape, @best_of, pick.problem)
+  }
+
+  match search {
     :cheapest => panic("the cheapest solution only has version 0")
     :ranked(ranks) => ranks.derive(pick)
     :detour(chain) => chain[pick.problem]
   }
 }
 
-spec fn Solutions.is_derived(self, source: Source, pick: Pick, given: Derivation) -> Bool {
-  if pick.version == 0 {
-    return given.is_cheapest_of(@table.shape, @best_of, pick.problem)
-  }
+spec fn Answers.is_derived(self, search: Search, pick: Pick, given: Derivation) -> Bool {
+  if pick.version == 0 { return given.is_cheapest_of(@shape, @best_of, pick.problem) }
 
-  match source {
+  match search {
     :cheapest => false
     :ranked(ranks) => ranks.gives(pick, given)
     :detour(chain) => chain.get(pick.problem) == given
   }
 }
 
-// Attaches the children that have been built already, and returns the first that hasn't.
-fn Solutions.next_missing(self, edit subtree: Subtree, built: Map<Pick, Size>) -> Pick? {
-  spec needed = @table.shape.need_list(old subtree.derivation.alternative)
-  claim subtree.pick == old subtree.pick and subtree.derivation == old subtree.derivation
-  claim (old subtree.children).is_prefix_of(subtree.children)
-  claim if result is none { subtree.children.size >= needed.size }
-  claim every at in old subtree.children.size..subtree.children.size {
-    at < needed.size
-      and at < subtree.derivation.versions.size
-      and built.get(Pick { problem: needed[at], version: subtree.derivation.versions[at] })
-        == subtree.children[at]
-  }
-
-  needs = @table.shape.needs_of(subtree.derivation.alternative)
-  for at in subtree.children.size..needs.size {
-    pick = Pick { problem: needs[at], version: subtree.derivation.versions[at] }
-    child = built.get(pick) else return pick
-    subtree.children.push(child)
-  }
-
-  none
-}
-
-fn Solutions.add_node(self, edit forest: Forest<Problem, Label>, take subtree: Subtree) -> Size
+fn Answers.add_node(self, edit forest: Forest<Problem, Label>, take subtree: Subtree) -> Size
     fails CostOverflow {
   claim if succeeds {
     result == old forest.nodes.size
       and forest.nodes.size == result + 1
       and identical(forest.nodes[..result], old forest.nodes)
-      and is_node_for(@table, old subtree, forest.nodes[result])
+      and if (old subtree).follows_derivation(@table.shape) {
+        is_node_for(@table, old subtree, forest.nodes[result])
+      }
   }
 
-  problem = @table.problems.key_at(subtree.pick.problem)
-  alternative = subtree.derivation.alternative
-  own_cost = @table.shape.costs[alternative]
-  forest.add(problem, @table.labels[alternative], own_cost, take subtree.children)
+  problem = @table.problems.key_at(subtree.problem)
+  own_cost = @table.shape.costs[subtree.alternative]
+  forest.add(problem, @table.labels[subtree.alternative], own_cost, take subtree.children)
     else fail CostOverflow { problem: "{problem}" }
 }

@@ -83,10 +83,7 @@ pub fn Narrowed.best_cost(self) -> Int? {
 }
 
 // The cheapest solution that's left. If the best before narrowing is left, it's that one.
-pub fn Narrowed.best(self) -> Tree<Problem, Label>? {
-  if @best_cost() is none { return none }
-  @assemble(0, :cheapest) catch _ { panic("narrow has checked that the best tree's costs fit") }
-}
+pub fn Narrowed.best(self) -> Tree<Problem, Label>? { @answers().best() }
 
 // The `limit` cheapest solutions, or all of them if there are fewer, in the order of `ranked`.
 pub fn Narrowed.top(self, limit: Size) -> List<Tree<Problem, Label>> fails CostOverflow {
@@ -104,7 +101,7 @@ pub fn Narrowed.ranked(self) -> NarrowedRanking<Problem, Label> {
 // The cheapest solution that's left and costs strictly more than the narrowed best, or none if
 // there's none. If several have that cost, it's the same one each time.
 pub fn Narrowed.runner_up(self) -> Tree<Problem, Label>? fails CostOverflow {
-  @assemble_through(try routes.runner_up_step(@refined.shape, @best_of, @route_to))
+  @answers().runner_up()
 }
 
 // How much more `runner_up` costs than the narrowed best, without building either.
@@ -146,21 +143,13 @@ pub fn Narrowed.margin(self) -> i128? {
 // there's none. If `best` makes that choice, this is the same tree.
 pub fn Narrowed.best_through(self, problem: Problem, label: Label) -> Tree<Problem, Label>?
     fails CostOverflow {
-  @assemble_through(try @best_step(problem, label))
-}
-
-fn Narrowed.assemble_through(self, step: Step) -> Tree<Problem, Label> fails CostOverflow {
-  @assemble(routes.detour_version, :detour(routes.detour(@refined.shape, @route_to, step)))
+  @answers().best_through(problem, label)
 }
 
 // How much more than the narrowed best it costs to make this choice, or none if no solution that's
 // left makes it.
 pub fn Narrowed.extra_cost(self, problem: Problem, label: Label) -> i128? {
   @answers().extra_cost(problem, label)
-}
-
-fn Narrowed.best_step(self, problem: Problem, label: Label) -> Step? {
-  @best_steps[(try @table.find_step(problem, label)).alternative]
 }
 
 // All of a subproblem's alternatives, even those that no remaining solution chooses.
@@ -204,50 +193,3 @@ pub fn Narrowed.evaluate<Problem: Key + Copy + Owned + Shown, Label: Key + Copy 
 
 // All of the original's subproblems, even those that no remaining solution has.
 pub fn Narrowed.problems(self) -> List<Problem> { @table.problems.keys() }
-
-// A subtree that's being built: the user's alternative, a pick for each of its needs, and the
-// positions of as many of those as have been built.
-type Unfinished { pick: Pick, origin: Size, parts: List<Pick>, children: List<Size> }
-
-// Builds the user's tree for one version of the goal.
-fn Narrowed.assemble(self, version: Size, source: Source) -> Tree<Problem, Label>
-    fails CostOverflow {
-  start = Pick { problem: hypergraph.goal, version }
-  var forest = Forest<Problem, Label>.new(), built = Map<Pick, Size>()
-  var stack: List<Unfinished> = [@start_subtree(source, start)]
-  while stack.pop() is some(popped) {
-    var top = take popped
-    if top.parts.get(top.children.size) is some(part) {
-      child = built.get(part)
-      if child is some(at) { top.children.push(at) }
-      stack.push(top)
-      if child is none { stack.push(@start_subtree(source, part)) }
-    } else {
-      problem = @table.problem_of(top.origin)
-      own_cost = @table.shape.costs[top.origin]
-      built[top.pick] = forest.add(problem, @table.labels[top.origin], own_cost, take top.children)
-        else fail CostOverflow { problem: "{problem}" }
-    }
-  }
-
-  forest.into_tree(built[start])
-}
-
-// Looks through the helpers, each of which is the first need of the one after it.
-fn Narrowed.start_subtree(self, source: Source, pick: Pick) -> Unfinished {
-  var step = source.derive(@refined.shape, @best_of, pick), parts = List<Pick>()
-  origin = @refined.origins[step.alternative] else panic("a helper has no subtree")
-  loop {
-    for at, need in reverse @refined.shape.needs_of(step.alternative) {
-      parts.push(Pick { problem: need, version: step.versions[at] })
-    }
-
-    first = parts.last() else break
-    if not @refined.is_helper(first.problem) { break }
-    step = source.derive(@refined.shape, @best_of, first)
-    _ = parts.pop()
-  }
-
-  parts.reverse()
-  Unfinished { pick, origin, parts, children: [] }
-}

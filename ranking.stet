@@ -34,7 +34,7 @@ pub Ranking<Problem, Label> is Iterator {
       return none
     }
 
-    found = @solutions.assemble(@next_rank, :ranked(@ranks))
+    found = @solutions.answers().assemble(@next_rank, :ranked(@ranks))
     @next_rank += 1
     @given = proof_only(@given + [found.tree])
     @traces = proof_only(@traces + [found.trace])
@@ -56,8 +56,8 @@ pub NarrowedRanking<Problem, Label> is Iterator {
     if @narrowed.best_cost() is none { return none }
     if not @ranks.reach(@narrowed.refined.shape, @narrowed.best_of, @next_rank) { return none }
 
-    found = @narrowed.assemble(@next_rank, :ranked(@ranks))
+    found = @narrowed.answers().assemble(@next_rank, :ranked(@ranks))
     @next_rank += 1
-    found
+    found.tree
   }
 }

@@ -46,15 +46,7 @@ pub fn Solutions.best(self) -> Tree<Problem, Label>? {
   claim (result is none) == (@best_cost() is none)
   claim if result is some(best) { @table.has_solution(best) and best.cost() == @best_cost() }
 
-  if @best_cost() is none { return none }
-  found = @assemble(0, :cheapest) catch _ {
-    panic("solve has checked that every cheapest cost fits")
-  }
-
-  proof derivation.version_0_is_cheapest(
-    @table.shape, @best_of, found.trace.subtrees, found.trace.root,
-  )
-  found.tree
+  @answers().best()
 }
 
 // The `limit` cheapest solutions, or all of them if there are fewer, in the order of `ranked`.
@@ -111,13 +103,7 @@ pub fn Solutions.runner_up(self) -> Tree<Problem, Label>? fails CostOverflow {
     }
   }
 
-  step = try routes.runner_up_step(@table.shape, @best_of, @route_to)
-  chain = routes.detour(@table.shape, @route_to, step)
-  found = @assemble(routes.detour_version, :detour(chain))
-  proof routes.detour_reaches_target(
-    @table.shape, @best_of, @route_to, step, found.trace.subtrees, found.trace.root,
-  )
-  found.tree
+  @answers().runner_up()
 }
 
 // How much more `runner_up` costs than `best`, without building either. The gap between two costs
@@ -163,14 +149,7 @@ pub fn Solutions.best_through(self, problem: Problem, label: Label) -> Tree<Prob
       and @extra_cost(problem, label) == through.cost() - lowest
   }
 
-  step = try @table.find_step(problem, label)
-  if @answers().extra_cost_of(step) is none { return none }
-  chain = routes.detour(@table.shape, @route_to, step)
-  found = @assemble(routes.detour_version, :detour(chain))
-  proof routes.detour_reaches_target(
-    @table.shape, @best_of, @route_to, step, found.trace.subtrees, found.trace.root,
-  )
-  found.tree
+  @answers().best_through(problem, label)
 }
 
 // How much more `best_through` costs than `best`, without building either. The gap between two

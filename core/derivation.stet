@@ -12,8 +12,43 @@ pub data Pick { problem: Size, version: Size }
 // The top of a solution: its alternative, and the version that it uses of each of that one's needs.
 pub data Derivation { alternative: Size, versions: List<Size> }
 
-// A subtree of a solution, with the positions of as many of its children as have been built.
-pub data Subtree { pick: Pick, derivation: Derivation, children: List<Size> }
+// The version of each need, as a pick.
+pub fn Derivation.parts(self, shape: Hypergraph) -> List<Pick> {
+  claim @has_parts(shape, result)
+
+  needs = shape.needs_of(@alternative)
+  List.filled_by(needs.size, at => Pick { problem: needs[at], version: @versions[at] })
+}
+
+// A subtree of a solution, while it's being built.
+pub data Subtree {
+  pick: Pick,
+  derivation: ProofOnly<Derivation>,
+  // The user's subproblem and alternative, and a pick for each of that one's needs. Narrowing makes
+  // these differ from what the derivation says.
+  problem: Size,
+  alternative: Size,
+  parts: List<Pick>,
+  // The positions of as many of the parts as have been built.
+  children: List<Size>,
+}
+
+// Attaches the children that have been built already, and returns the first that hasn't.
+pub fn Subtree.next_missing(edit self, built: Map<Pick, Size>) -> Pick? {
+  claim identical(self, Subtree { ..old self, children: @children })
+  claim (old @children).is_prefix_of(@children)
+  claim if result is none { @children.size >= @parts.size }
+  claim every at in old @children.size..@children.size {
+    at < @parts.size and built.get(@parts[at]) == @children[at]
+  }
+
+  for at in @children.size..@parts.size {
+    child = built.get(@parts[at]) else return @parts[at]
+    @children.push(child)
+  }
+
+  none
+}
 
 // The cheapest solution that starts with this alternative.
 pub fn starting_with(shape: Hypergraph, alternative: Size) -> Derivation {
@@ -47,6 +82,20 @@ pub spec fn Derivation.is_cheapest_of(
   0 <= problem < best_of.size
     and best_of[problem] is some(best)
     and @is_start_of(shape, best.alternative)
+}
+
+pub spec fn Derivation.has_parts(self, shape: Hypergraph, parts: [Pick]) -> Bool {
+  needs = shape.need_list(@alternative)
+  parts.size == needs.size and every at, part in parts {
+    at < @versions.size and part.problem == needs[at] and part.version == @versions[at]
+  }
+}
+
+// Whether it's just what its derivation says, as it is before narrowing.
+pub spec fn Subtree.follows_derivation(self, shape: Hypergraph) -> Bool {
+  @problem == @pick.problem
+    and @alternative == @derivation.alternative
+    and @derivation.has_parts(shape, @parts)
 }
 
 // The subtrees that a solution was built from, each after its children.
