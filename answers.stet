@@ -41,6 +41,27 @@ fn Answers.best(self) -> Tree<Problem, Label>? {
   found.tree
 }
 
+fn Answers.top(self, limit: Size) -> List<Tree<Problem, Label>> fails CostOverflow {
+  var trees = List<Tree<Problem, Label>>(), ranking = @ranked()
+  while trees.size < limit and ranking.next() is some(next) {
+    invariant identical(trees, ranking.given) and identical(ranking.answers, self)
+
+    trees.push(next)
+  }
+
+  trees
+}
+
+fn Answers.ranked(self) -> Ranking<Problem, Label> {
+  Ranking {
+    answers: self,
+    ranks: Ranks.new(),
+    next_rank: 0,
+    given: proof_only([]),
+    traces: proof_only([]),
+  }
+}
+
 fn Answers.runner_up(self) -> Tree<Problem, Label>? fails CostOverflow {
   @detour(try routes.runner_up_step(@shape, @best_of, @route_to))
 }

@@ -87,15 +87,13 @@ pub fn Narrowed.best(self) -> Tree<Problem, Label>? { @answers().best() }
 
 // The `limit` cheapest solutions, or all of them if there are fewer, in the order of `ranked`.
 pub fn Narrowed.top(self, limit: Size) -> List<Tree<Problem, Label>> fails CostOverflow {
-  var trees = List<Tree<Problem, Label>>(), ranking = @ranked()
-  while trees.size < limit and ranking.next() is some(next) { trees.push(next) }
-  trees
+  @answers().top(limit)
 }
 
 // Every solution that's left once, from the cheapest up, starting with `best`. Each is only worked
 // out when it's asked for.
 pub fn Narrowed.ranked(self) -> NarrowedRanking<Problem, Label> {
-  NarrowedRanking { narrowed: self, ranks: Ranks.new(), next_rank: 0 }
+  NarrowedRanking { ranking: @answers().ranked() }
 }
 
 // The cheapest solution that's left and costs strictly more than the narrowed best, or none if

@@ -55,26 +55,16 @@ pub fn Solutions.top(self, limit: Size) -> List<Tree<Problem, Label>> fails Cost
   claim if succeeds { @table.are_cheapest(result) }
   claim if succeeds and result.size < limit { @table.are_all(result) }
 
-  var trees = List<Tree<Problem, Label>>(), ranking = @ranked()
-  while trees.size < limit and ranking.next() is some(next) {
-    invariant identical(trees, ranking.given) and identical(ranking.solutions, self)
-
-    trees.push(next)
-  }
-
-  trees
+  @answers().top(limit)
 }
 
 // Every solution once, from the cheapest up, starting with `best`. Each is only worked out when
 // it's asked for, so a loop can run until it finds one that it likes.
 pub fn Solutions.ranked(self) -> Ranking<Problem, Label> {
-  Ranking {
-    solutions: self,
-    ranks: Ranks.new(),
-    next_rank: 0,
-    given: proof_only([]),
-    traces: proof_only([]),
-  }
+  // So all of Ranking's claims apply to it, and are about this table.
+  claim result.answers.narrowed is none and identical(result.answers.table, @table)
+
+  @answers().ranked()
 }
 
 // The cheapest solution that costs strictly more than the best, or none if no solution does. If

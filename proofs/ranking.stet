@@ -3,30 +3,31 @@
 part of recurrence
 
 // Whether these trees show versions 0, 1, 2 and so on of the goal.
-spec fn Solutions.are_first_versions(
-  self,
+spec fn are_first_versions<Problem: Key + Copy + Owned + Shown, Label: Key + Copy + Owned + Shown>(
+  answers: Answers<Problem, Label>,
   ranks: Ranks,
   trees: [Tree<Problem, Label>],
   traces: [Trace],
 ) -> Bool {
   traces.size == trees.size and every version, trace in traces {
-    trace.builds(@table.shape, version)
-      and ranks.describes(@table.shape, @best_of, trace.subtrees)
-      and @table.spells(trees[version], hypergraph.goal, trace.plan())
+    trace.builds(answers.table.shape, version)
+      and ranks.describes(answers.table.shape, answers.best_of, trace.subtrees)
+      and answers.table.spells(trees[version], hypergraph.goal, trace.plan())
   }
 }
 
 // Different versions have different plans, and so different labels.
 proof fn first_versions_are_ranking<Problem: Key + Copy + Owned + Shown, Label: Key + Copy + Owned + Shown>(
-  solutions: Solutions<Problem, Label>,
+  answers: Answers<Problem, Label>,
   found: Ranks,
   trees: [Tree<Problem, Label>],
   traces: [Trace],
 ) {
-  table = solutions.table
+  table = answers.table
 
-  require found.is_sound(table.shape, solutions.best_of),
-    solutions.are_first_versions(found, trees, traces)
+  require answers.narrowed is none
+  require found.is_sound(table.shape, answers.best_of),
+    are_first_versions(answers, found, trees, traces)
 
   claim table.is_ranking(trees)
 
@@ -36,7 +37,7 @@ proof fn first_versions_are_ranking<Problem: Key + Copy + Owned + Shown, Label: 
     ranks.later_is_no_cheaper(
       found,
       table.shape,
-      solutions.best_of,
+      answers.best_of,
       traces[a].subtrees,
       traces[a].root,
       traces[b].subtrees,
@@ -50,7 +51,7 @@ proof fn first_versions_are_ranking<Problem: Key + Copy + Owned + Shown, Label: 
     ranks.version_is_solution(
       found,
       table.shape,
-      solutions.best_of,
+      answers.best_of,
       traces[at].subtrees,
       traces[at].root,
     )
@@ -71,7 +72,7 @@ proof fn first_versions_are_ranking<Problem: Key + Copy + Owned + Shown, Label: 
       ranks.plan_decides_version(
         found,
         table.shape,
-        solutions.best_of,
+        answers.best_of,
         traces[a].subtrees,
         traces[a].root,
         traces[b].subtrees,
@@ -83,17 +84,18 @@ proof fn first_versions_are_ranking<Problem: Key + Copy + Owned + Shown, Label: 
 
 // A solution that's missing has a later version, so there's none once the versions have run out.
 proof fn first_versions_are_cheapest<Problem: Key + Copy + Owned + Shown, Label: Key + Copy + Owned + Shown>(
-  solutions: Solutions<Problem, Label>,
+  answers: Answers<Problem, Label>,
   found: Ranks,
   trees: [Tree<Problem, Label>],
   traces: [Trace],
 ) {
-  table = solutions.table
-  have_run_out = solutions.best_of[hypergraph.goal] is none
+  table = answers.table
+  have_run_out = answers.best_of[hypergraph.goal] is none
     or (found.has_ended(hypergraph.goal) and found.found_count(hypergraph.goal) <= trees.size)
 
-  require found.is_sound(table.shape, solutions.best_of),
-    solutions.are_first_versions(found, trees, traces)
+  require answers.narrowed is none
+  require found.is_sound(table.shape, answers.best_of),
+    are_first_versions(answers, found, trees, traces)
 
   claim table.are_cheapest(trees)
   claim if have_run_out { table.are_all(trees) }
@@ -103,8 +105,8 @@ proof fn first_versions_are_cheapest<Problem: Key + Copy + Owned + Shown, Label:
       not have_run_out and every listed in trees { listed.cost() <= table.shape.plan_cost(plan) }
     }
   } by {
-    cheapest.no_plan_is_cheaper(table.shape, solutions.best_of, hypergraph.goal, plan)
-    ranks.first_versions_skip_nothing(found, table.shape, solutions.best_of, traces, plan)
+    cheapest.no_plan_is_cheaper(table.shape, answers.best_of, hypergraph.goal, plan)
+    ranks.first_versions_skip_nothing(found, table.shape, answers.best_of, traces, plan)
   }
 }
 
