@@ -1,4 +1,18 @@
 // Narrows a solved recurrence to the solutions that meet some conditions.
+//
+// A list of conditions becomes a narrowed table in these steps:
+// 1. `demands_of` runs each Condition's test on every alternative. The answers and the bounds make
+//    a Demand, which is the same condition with none of the user's types in it.
+// 2. Demands (core/demand.stet) collects those. It keeps one list of all that's forbidden, and a
+//    Limit for each other bound, so a condition with a least and a most has two.
+// 3. `Demands.apply` copies the table into a BinaryTable (core/binary.stet), without what's
+//    forbidden. Helper nodes split up any alternative that has more than two needs.
+// 4. Each Limit (core/limits.stet) makes another BinaryTable from the last, by splitting its nodes
+//    by their counts of marked choices, and dropping the counts that break the bound.
+// 5. The last one becomes a Refinement (core/refinement.stet). That's a Hypergraph again, so the
+//    usual searches run on it, and it knows which of the user's alternatives each of its own is.
+//
+// Narrowing again takes the same steps, with the Refinement as the table that's copied.
 
 part of recurrence
 
@@ -14,20 +28,6 @@ pub fn forbid<Test: Owned>(take test: Test) -> Condition<Test> { Condition { tes
 // A marked choice has to be made at least once.
 pub fn insist<Test: Owned>(take test: Test) -> Condition<Test> { Condition { test, least: 1 } }
 
-// Whether `demands` has the earlier ones, and then one with the bounds of each condition.
-spec fn follow<Test: Owned>(
-  demands: [Demand],
-  earlier: [Demand],
-  conditions: [Condition<Test>],
-) -> Bool {
-  demands.size == earlier.size + conditions.size
-    and earlier.is_prefix_of(demands)
-    and every at, condition in conditions {
-      demands[earlier.size + at].least == condition.least
-        and demands[earlier.size + at].most == condition.most
-    }
-}
-
 // Keeps the solutions that meet every condition. `marks` is given a condition's test, a subproblem
 // and a label, and says whether the test marks that choice. Its failure is passed on.
 pub fn Solutions.narrow<Problem: Key + Copy + Owned + Shown, Label: Key + Copy + Owned + Shown, Test: Owned, E>(
@@ -39,8 +39,8 @@ pub fn Solutions.narrow<Problem: Key + Copy + Owned + Shown, Label: Key + Copy +
     identical(result.table, @table) and follow(result.demands, [], conditions)
   }
 
-  wanted = rules_for(@table, conditions, marks)
-  demands = wanted.demands
+  wanted = demands_of(@table, conditions, marks)
+  demands = wanted.added
   shape = @table.shape
   origins = refinement.own_origins(shape)
 
@@ -66,22 +66,22 @@ pub fn Narrowed.narrow<Problem: Key + Copy + Owned + Shown, Label: Key + Copy + 
 
   if conditions.is_empty() { return self }
 
-  wanted = rules_for(@table, conditions, marks)
-  demands: ProofOnly<List<Demand>> = proof_only(@demands + wanted.demands)
+  wanted = demands_of(@table, conditions, marks)
+  demands: ProofOnly<List<Demand>> = proof_only(@demands + wanted.added)
   refined =
     wanted.apply(@refined.shape, @refined.origins, @refined.bottom_up, @best_of, @table.shape.costs)
   Narrowed<Problem, Label>.of(@table, refined, demands)
 }
 
-fn rules_for<Problem: Key + Copy + Owned + Shown, Label: Key + Copy + Owned + Shown, Test: Owned, E>(
+fn demands_of<Problem: Key + Copy + Owned + Shown, Label: Key + Copy + Owned + Shown, Test: Owned, E>(
   table: Table<Problem, Label>,
   conditions: [Condition<Test>],
   marks: fn(Test, Problem, Label) -> Bool fails E,
-) -> Rules fails InvalidBounds | E {
-  claim if succeeds { follow(result.demands, [], conditions) }
+) -> Demands fails InvalidBounds | E {
+  claim if succeeds { follow(result.added, [], conditions) }
 
   check_bounds(conditions)
-  var wanted = Rules.new(table.labels.size)
+  var wanted = Demands.new(table.labels.size)
   for condition in conditions {
     is_marked = table.marked_by((problem, label) => marks(condition.test, problem, label))
     wanted.add(Demand { is_marked, least: condition.least, most: condition.most })
@@ -107,4 +107,18 @@ fn check_bounds<Test: Owned>(conditions: [Condition<Test>]) fails InvalidBounds 
 
 spec fn Condition.is_valid(self) -> Bool {
   @least >= 0 and if @most is some(most) { most >= 0 and @least <= most }
+}
+
+// Whether `demands` has the earlier ones, and then one with the bounds of each condition.
+spec fn follow<Test: Owned>(
+  demands: [Demand],
+  earlier: [Demand],
+  conditions: [Condition<Test>],
+) -> Bool {
+  demands.size == earlier.size + conditions.size
+    and earlier.is_prefix_of(demands)
+    and every at, condition in conditions {
+      demands[earlier.size + at].least == condition.least
+        and demands[earlier.size + at].most == condition.most
+    }
 }

@@ -7,6 +7,7 @@ part proofs/assembly, proofs/ranking
 
 import big { Nat }
 import ./core/cheapest { Cheapest }
+import ./core/demand { Demand, Demands }
 import ./core/derivation { Derivation, Pick, Subtree, Trace }
 import ./core/evaluation
 import ./core/hypergraph { Hypergraph, Plan }
@@ -14,7 +15,6 @@ import ./core/outline as outlines { Outline }
 import ./core/ranks { Ranks }
 import ./core/refinement { Refinement }
 import ./core/routes { Route, Step }
-import ./core/rules { Demand, Rules }
 import ./core/tree { Forest, Node }
 
 // One solution, as a tree of the alternatives that it chooses.

@@ -181,5 +181,5 @@ spec fn Table.is_missing(self, plan: Plan, trees: [Tree<Problem, Label>]) -> Boo
 // Whether this is one of the user's solutions, and meets these demands.
 spec fn Table.allows(self, demands: [Demand], outline: Outline) -> Bool {
   outline.solves(@shape, refinement.own_origins(@shape), hypergraph.goal)
-    and rules.are_met(demands, outline)
+    and demand.are_met(demands, outline)
 }

@@ -1,4 +1,5 @@
-// Conditions whose tests have been run, and how they're applied to a table.
+// Conditions whose tests have been run, and how they're applied to a table. narrowing.stet gives
+// the whole path from a condition to a refinement.
 
 import ./binary { BinaryTable }
 import ./cheapest { Cheapest }
@@ -19,31 +20,32 @@ pub spec fn are_met(demands: [Demand], outline: Outline) -> Bool {
   every demand in demands { demand.is_met_by(outline) }
 }
 
-// What's forbidden needn't be counted, so it all goes in one list.
-pub type Rules {
+// The demands of one call of `narrow`, in the form that they're applied in. What's forbidden
+// needn't be counted, so it all goes in one list. Each other bound is a Limit.
+pub type Demands {
   is_forbidden: List<Bool>,
   limits: List<Limit>,
-  pub readonly demands: ProofOnly<List<Demand>>,
+  pub readonly added: ProofOnly<List<Demand>>,
 }
   claim every outline: Outline {
-    are_met(@demands, outline)
+    are_met(@added, outline)
       == (outline.times(@is_forbidden) == 0 and every limit in @limits { limit.allows(outline) })
   }
 
-pub fn Rules.new(alternative_count: Size) -> Rules {
+pub fn Demands.new(alternative_count: Size) -> Demands {
   is_forbidden = List.filled(alternative_count, false)
   prove every outline: Outline { outline.times(is_forbidden) == 0 } by {
     outlines.avoids_nothing(outline, is_forbidden)
   }
 
-  Rules { is_forbidden, limits: [], demands: proof_only([]) }
+  Demands { is_forbidden, limits: [], added: proof_only([]) }
 }
 
-pub fn Rules.add(edit self, take demand: Demand) {
+pub fn Demands.add(edit self, take demand: Demand) {
   require demand.is_marked.size == @is_forbidden.size
-  claim identical(@demands, old @demands + [old demand])
+  claim identical(@added, old @added + [old demand])
 
-  @demands = proof_only(@demands + [demand])
+  @added = proof_only(@added + [demand])
   Demand { is_marked, least, most } = take demand
   if least > 0 {
     @limits.push(Limit { is_marked, threshold: u64(least), must_reach: true })
@@ -65,7 +67,7 @@ pub fn Rules.add(edit self, take demand: Demand) {
 
 // Keeps the solutions of a table that meet every demand. `costs` are those of the user's
 // alternatives, and `origins` says which of those each of this table's stands for.
-pub fn Rules.apply(
+pub fn Demands.apply(
   take self,
   shape: Hypergraph,
   origins: [Size?],
@@ -78,8 +80,7 @@ pub fn Rules.apply(
   claim every outline: Outline {
     if is_ready {
       result.has_solution(outline)
-        == (outline.solves(shape, origins, hypergraph.goal)
-          and are_met((old self).demands, outline))
+        == (outline.solves(shape, origins, hypergraph.goal) and are_met((old self).added, outline))
     }
   }
 
