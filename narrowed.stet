@@ -1,5 +1,5 @@
 // A narrowed recurrence and its answers. Each means what it does for Solutions, among the solutions
-// that are left.
+// that are left, and is worked out by the same code in answers.stet.
 
 part of recurrence
 
@@ -37,7 +37,7 @@ fn Narrowed.of(
     identical(result.table, old table) and identical(result.demands, old demands)
   }
 
-  (best_of, route_to) = refined.search() catch e {
+  (best_of, route_to) = refined.solve() catch e {
     fail CostOverflow { problem: "{table.problem_of(e.origin)}" }
   }
 
@@ -170,6 +170,8 @@ pub fn Narrowed.evaluate<Problem: Key + Copy + Owned + Shown, Label: Key + Copy 
   times: fn(take Value, Value) -> Value fails E,
   plus: fn(take Value, Value) -> Value fails E,
 ) -> Value? fails E {
+  // Unlike the other answers, this has a version of its own. Only a refinement has helpers, which
+  // may copy a value, and `Solutions.evaluate` has to accept values that can't be copied.
   answers = @answers()
   owners = @table.shape.owners()
   evaluation.evaluate<Value>(

@@ -1,4 +1,5 @@
-// A solved recurrence and its answers.
+// A solved recurrence, what each of its answers means, and what's claimed of it. They're worked out
+// in answers.stet, which Narrowed shares.
 
 part of recurrence
 
@@ -203,8 +204,7 @@ pub fn Solutions.evaluate<Problem: Key + Copy + Owned + Shown, Label: Key + Copy
   times: fn(take Value, Value) -> Value fails E,
   plus: fn(take Value, Value) -> Value fails E,
 ) -> Value? fails E {
-  // This differs from `Narrowed.evaluate` because every step here has a weight to start its product
-  // with, so the values needn't be ones that can be copied.
+  // This isn't shared with `Narrowed.evaluate`, which needs values that can be copied.
   answers = @answers()
   evaluation.evaluate<Value>(
     @table.shape,

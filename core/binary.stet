@@ -24,7 +24,7 @@ pub data BinaryTable { joins: List<Join>, node_count: Size, goal: Size? }
 
 // The table that's being copied, with the origin of each alternative, and which of the user's
 // alternatives are forbidden.
-type Source { shape: read Hypergraph, origins: [Size?], is_forbidden: [Bool] }
+type Input { shape: read Hypergraph, origins: [Size?], is_forbidden: [Bool] }
 
 // Keeps the solutions of `shape` that choose nothing forbidden, and favors its best tree.
 pub fn BinaryTable.of(
@@ -45,18 +45,18 @@ pub fn BinaryTable.of(
 
   claim if is_ready and outlines.has_no_repeat(shape, origins) { result.has_no_repeat() }
 
-  source = Source { shape, origins, is_forbidden }
+  input = Input { shape, origins, is_forbidden }
   var binary = BinaryTable { joins: [], node_count: 1, goal: none }
   var node_of = List<Size?>.filled(shape.problem_count(), none), own = List<Join>()
   prove binary.solves(no_need, :empty)
   for at, problem in bottom_up {
     invariant if is_ready {
-      source.is_built_well(binary) and every done in 0..node_of.size {
-        if hypergraph.place(bottom_up, done) < at { source.is_copied(done, binary, node_of) }
+      input.is_built_well(binary) and every done in 0..node_of.size {
+        if hypergraph.place(bottom_up, done) < at { input.is_copied(done, binary, node_of) }
       }
     }
 
-    source.list_joins(problem, best_of[problem]?.alternative, node_of, edit binary, edit own)
+    input.list_joins(problem, best_of[problem]?.alternative, node_of, edit binary, edit own)
     node_of[problem] = if own.is_empty() { none } else { binary.add_node(own) }
   }
 
@@ -64,7 +64,7 @@ pub fn BinaryTable.of(
 }
 
 // Fills `own` with a join for each of the subproblem's alternatives that's left, `best` first.
-fn Source.list_joins(
+fn Input.list_joins(
   self,
   problem: Size,
   best: Size?,
@@ -108,12 +108,7 @@ fn Source.list_joins(
 }
 
 // Returns two nodes that together solve these needs, or none if one of those has no solution.
-fn Source.pair_up(
-  self,
-  needs: [Size],
-  node_of: [Size?],
-  edit binary: BinaryTable,
-) -> (Size, Size)? {
+fn Input.pair_up(self, needs: [Size], node_of: [Size?], edit binary: BinaryTable) -> (Size, Size)? {
   spec is_ready = @is_built_well(old binary)
     and every need in needs { @is_copied(need, old binary, node_of) }
   claim if is_ready {

@@ -1,4 +1,10 @@
-// What a solution is, for the claims about narrowing. None of this is compiled.
+// What a solution is, for the claims that have to hold in more than one table. None of this is
+// compiled.
+//
+// A Plan is in the numbers and the shape of one table, and narrowing changes both, so the claims
+// about narrowing can't use it. `Solutions.margin` uses an outline too, to claim that some solution
+// has the runner-up's cost. It builds no tree whose Plan could show that, so it needs a lemma that
+// constructs a solution, and with outlines the one that `Narrowed.margin` needs serves both.
 
 part proofs/outline
 

@@ -24,18 +24,18 @@ type Queue {
   next_need: Size,
   is_exhausted: Bool,
   // The candidate that each solution was accepted from.
-  origins: ProofOnly<List<Candidate>>,
+  accepted: ProofOnly<List<Candidate>>,
 }
-  claim @found.size > 0 and @origins.size == @found.size
-  claim every version, origin in @origins { is_made_from(@found, version, origin) }
-  claim every candidate in @origins + @candidates.items() {
+  claim @found.size > 0 and @accepted.size == @found.size
+  claim every version, candidate in @accepted { is_made_from(@found, version, candidate) }
+  claim every candidate in @accepted + @candidates.items() {
     was_proposed(@found, @next_need, candidate)
   }
   claim is_unmoved_after(@found[@found.size - 1].derivation, @next_need)
   // Nothing is proposed twice.
-  claim (@origins + @candidates.items()).all_distinct(recipe)
+  claim (@accepted + @candidates.items()).all_distinct(recipe)
   claim @found[0].extra_cost == 0 and is_heap(@candidates.items(), comes_first)
-  claim every version, solution in @found { solution.extra_cost == @origins[version].extra_cost }
+  claim every version, solution in @found { solution.extra_cost == @accepted[version].extra_cost }
 
 // An extra cost is measured from the subproblem's cheapest solution.
 type Found { derivation: Derivation, extra_cost: i128 }
@@ -172,7 +172,7 @@ fn Queue.new(shape: Hypergraph, best_of: [Cheapest?], problem: Size) -> Queue {
     candidates: Heap.of(candidates, comes_first),
     next_need: 0,
     is_exhausted: false,
-    origins: proof_only(
+    accepted: proof_only(
       [Candidate { extra_cost: 0, alternative: best.alternative, advance: none }]
     ),
   }
@@ -190,7 +190,7 @@ fn Queue.propose(edit self, rise: i128) {
   proved require @next_need < @found[@found.size - 1].derivation.versions.size
   claim if (old self).is_in_order() and rise >= 0 { @is_in_order() }
   claim @found == old @found
-  claim @origins == old @origins
+  claim @accepted == old @accepted
   claim @is_exhausted == old @is_exhausted
   claim @keeps(old self) and @passes_over_no_more_than(old self)
   claim every candidate in @candidates.items() {
@@ -211,8 +211,8 @@ fn Queue.propose(edit self, rise: i128) {
   spec before = @candidates.items()
   @candidates.push(candidate, comes_first)
   proof permutation_distinct(
-    @origins + @candidates.items(),
-    @origins + before + [candidate],
+    @accepted + @candidates.items(),
+    @accepted + before + [candidate],
     recipe,
   )
   @next_need += 1
@@ -231,21 +231,21 @@ fn Queue.accept_cheapest(edit self, shape: Hypergraph) {
     @only_ends_when_empty() and @passes_over_no_more_than(old self)
   }
 
-  spec before = @origins + @candidates.items()
+  spec before = @accepted + @candidates.items()
   candidate = @candidates.pop(comes_first) else {
     @is_exhausted = true
     return
   }
 
-  accepted = match candidate.advance {
+  made = match candidate.advance {
     none => derivation.starting_with(shape, candidate.alternative)
     some(advance) => advanced(@found, advance)
   }
 
-  @found.push(Found { derivation: accepted, extra_cost: candidate.extra_cost })
+  @found.push(Found { derivation: made, extra_cost: candidate.extra_cost })
   @next_need = candidate.advance?.need else 0
-  @origins = proof_only(@origins + [candidate])
-  proof permutation_distinct(@origins + @candidates.items(), before, recipe)
+  @accepted = proof_only(@accepted + [candidate])
+  proof permutation_distinct(@accepted + @candidates.items(), before, recipe)
 }
 
 fn advanced(found: [Found], advance: Advance) -> Derivation {

@@ -32,26 +32,29 @@ pub fn Refinement.of(binary: BinaryTable, costs: [Int]) -> Refinement {
   }
 
   var shape = Hypergraph.new(), origins = List<Size?>()
-  goal = binary.goal else {
+
+  // The binary table's goal comes after all that it needs. Its node n is node `root - n` here, so
+  // `root` itself becomes `hypergraph.goal`.
+  root = binary.goal else {
     shape.end_problem()
     return Refinement { shape, bottom_up: [hypergraph.goal], origins }
   }
 
-  var is_used = List.filled(goal + 1, false), end = binary.joins.size
-  is_used[goal] = true
-  spec var sources: [Int] = []
-  for node in reverse 1..goal + 1 {
+  var is_used = List.filled(root + 1, false), end = binary.joins.size
+  is_used[root] = true
+  spec var copied: [Int] = []
+  for node in reverse 1..root + 1 {
     invariant if binary.is_ordered() {
-      shape.size() == goal + 1 - node
+      shape.size() == root + 1 - node
         and shape.is_between_problems()
         and end <= binary.joins.size
         and (every at, join in binary.joins {
-          if join.node <= goal { (at >= end) == (join.node >= node) }
+          if join.node <= root { (at >= end) == (join.node >= node) }
         })
-        and mirrors(shape, origins, sources, binary, goal, is_used, costs)
-        and (every at in sources { binary.joins[at].node >= node })
+        and mirrors(shape, origins, copied, binary, root, is_used, costs)
+        and (every at in copied { binary.joins[at].node >= node })
         and every at, join in binary.joins {
-          if node <= join.node <= goal and is_used[join.node] { sources.has(at) }
+          if node <= join.node <= root and is_used[join.node] { copied.has(at) }
         }
     }
 
@@ -64,15 +67,15 @@ pub fn Refinement.of(binary: BinaryTable, costs: [Int]) -> Refinement {
 
     for at in start..end {
       invariant if binary.is_ordered() {
-        shape.size() == goal - node
-          and mirrors(shape, origins, sources, binary, goal, is_used, costs)
-          and (every done in sources {
+        shape.size() == root - node
+          and mirrors(shape, origins, copied, binary, root, is_used, costs)
+          and (every done in copied {
             binary.joins[done].node > node or (binary.joins[done].node == node and done < at)
           })
           and every done, join in binary.joins {
-            if (node < join.node <= goal or (join.node == node and done < at))
+            if (node < join.node <= root or (join.node == node and done < at))
                 and is_used[join.node] {
-              sources.has(done)
+              copied.has(done)
             }
           }
       }
@@ -82,21 +85,24 @@ pub fn Refinement.of(binary: BinaryTable, costs: [Int]) -> Refinement {
 
       is_used[join.left] = true
       is_used[join.right] = true
-      needs: [Size; 2] = [goal - join.left, goal - join.right]
+
+      // A join with one need has it on the right, so the needs that are missing come first. Slicing
+      // them off an array saves allocating a list for each alternative.
+      needs: [Size; 2] = [root - join.left, root - join.right]
       missing = Int(join.left == no_need) + Int(join.right == no_need)
       cost = if join.origin is some(users) { costs[users] } else { 0 }
       shape.add_alternative(cost, needs[missing..])
       origins.push(join.origin)
-      spec sources = sources + [at]
+      spec copied = copied + [at]
     }
 
     shape.end_problem()
     end = start
   }
 
-  refined = Refinement { shape, bottom_up: List.filled_by(goal, at => u32(goal - 1 - at)), origins }
+  refined = Refinement { shape, bottom_up: List.filled_by(root, at => u32(root - 1 - at)), origins }
   proof if binary.is_ordered() {
-    mirror_is_same(refined, sources, binary, goal, is_used, costs)
+    mirror_is_same(refined, copied, binary, root, is_used, costs)
   }
 
   refined
@@ -124,7 +130,7 @@ const highest_subtree_cost: i128 = 1_000_000 * i128(Int.max_value())
 //
 // A helper is never refused. It only adds up some of an alternative's needs, and the rest may bring
 // the total back.
-pub fn Refinement.search(self) -> (List<Cheapest?>, List<Route?>) fails TooCostly {
+pub fn Refinement.solve(self) -> (List<Cheapest?>, List<Route?>) fails TooCostly {
   claim if succeeds and @shape.is_bottom_up(@bottom_up) {
     cheapest.is_optimal(@shape, result.0) and routes.are_shortest(@shape, result.0, result.1)
   }

@@ -27,12 +27,12 @@ spec fn BinaryTable.are_apart(self, joins: [Join]) -> Bool {
   }
 }
 
-spec fn Source.is_built_well(self, binary: BinaryTable) -> Bool {
+spec fn Input.is_built_well(self, binary: BinaryTable) -> Bool {
   binary.is_full() and if outlines.has_no_repeat(@shape, @origins) { binary.has_no_repeat() }
 }
 
 // The subproblem's node has just those of its solutions that choose nothing forbidden.
-spec fn Source.is_copied(self, problem: Int, binary: BinaryTable, node_of: [Size?]) -> Bool {
+spec fn Input.is_copied(self, problem: Int, binary: BinaryTable, node_of: [Size?]) -> Bool {
   0 <= problem < node_of.size
     and (if node_of[problem] is some(node) { no_need < node < binary.node_count })
     and every outline: Outline {
@@ -41,12 +41,12 @@ spec fn Source.is_copied(self, problem: Int, binary: BinaryTable, node_of: [Size
     }
 }
 
-spec fn Source.allows_by(self, alternative: Int, outline: Outline) -> Bool {
+spec fn Input.allows_by(self, alternative: Int, outline: Outline) -> Bool {
   outline.starts_with(@shape, @origins, alternative) and outline.times(@is_forbidden) == 0
 }
 
 // The joins have just the allowed solutions of the subproblem's alternatives before `next`.
-spec fn Source.are_listed(
+spec fn Input.are_listed(
   self,
   problem: Int,
   next: Int,
@@ -62,14 +62,14 @@ spec fn Source.are_listed(
     }
 }
 
-spec fn Source.allows_for(self, needs: [Size], left: Outline, right: Outline) -> Bool {
+spec fn Input.allows_for(self, needs: [Size], left: Outline, right: Outline) -> Bool {
   outlines.meet_needs(left, right, @shape, @origins, needs)
     and left.times(@is_forbidden) == 0
     and right.times(@is_forbidden) == 0
 }
 
 // The two nodes have just the allowed ways to meet the needs.
-spec fn Source.are_paired(self, needs: [Size], binary: BinaryTable, nodes: (Size, Size)?) -> Bool {
+spec fn Input.are_paired(self, needs: [Size], binary: BinaryTable, nodes: (Size, Size)?) -> Bool {
   (if nodes is some((a, b)) {
     max(a, b) < binary.node_count and (a == no_need or b != no_need)
   })
@@ -81,20 +81,20 @@ spec fn Source.are_paired(self, needs: [Size], binary: BinaryTable, nodes: (Size
     }
 }
 
-proof fn dead_end_is_not_met(source: Source, needs: [Size], binary: BinaryTable, node_of: [Size?]) {
-  require every need in needs { source.is_copied(need, binary, node_of) }
+proof fn dead_end_is_not_met(input: Input, needs: [Size], binary: BinaryTable, node_of: [Size?]) {
+  require every need in needs { input.is_copied(need, binary, node_of) }
   require any need in needs { node_of[need] is none }
   decreases needs.size
-  claim source.are_paired(needs, binary, none)
+  claim input.are_paired(needs, binary, none)
 
   if needs.size > 2 and node_of[needs[needs.size - 1]] is not none {
-    dead_end_is_not_met(source, needs[..needs.size - 1], binary, node_of)
+    dead_end_is_not_met(input, needs[..needs.size - 1], binary, node_of)
   }
 }
 
 // `pair` has the nodes for all but the last need, and `a` is the node that was made of it.
 proof fn next_need_is_paired(
-  source: Source,
+  input: Input,
   needs: [Size],
   node_of: [Size?],
   before: BinaryTable,
@@ -107,8 +107,8 @@ proof fn next_need_is_paired(
 
   last = needs.size - 1
 
-  require source.are_paired(needs[..last], before, (pair.left, pair.right))
-  require source.is_copied(needs[last], before, node_of), node_of[needs[last]] == b
+  require input.are_paired(needs[..last], before, (pair.left, pair.right))
+  require input.is_copied(needs[last], before, node_of), node_of[needs[last]] == b
   require a < after.node_count, last >= 2 or pair.left == no_need
   require if last < 2 {
     a == pair.right
@@ -116,17 +116,17 @@ proof fn next_need_is_paired(
     every outline: Outline { after.solves(a, outline) == before.fits(pair, outline) }
   }
 
-  claim source.are_paired(needs, after, (a, b))
+  claim input.are_paired(needs, after, (a, b))
 
   prove every left: Outline {
     every right: Outline {
-      (after.solves(a, left) and after.solves(b, right)) == source.allows_for(needs, left, right)
+      (after.solves(a, left) and after.solves(b, right)) == input.allows_for(needs, left, right)
     }
   } by {
     if last < 2 {
-      prove after.solves(a, left) == source.allows_for(needs[..last], :empty, left)
+      prove after.solves(a, left) == input.allows_for(needs[..last], :empty, left)
     } else if left is :joined(none, first, second) {
-      prove after.solves(a, left) == source.allows_for(needs[..last], first, second)
+      prove after.solves(a, left) == input.allows_for(needs[..last], first, second)
     }
   }
 }

@@ -2,7 +2,7 @@
 
 part of ranks
 
-spec fn Queue.proposed(self) -> [Candidate] { @origins + @candidates.items() }
+spec fn Queue.proposed(self) -> [Candidate] { @accepted + @candidates.items() }
 
 spec fn slack(shape: Hypergraph, best_of: [Cheapest?], problem: Int, alternative: Int) -> Int {
   cheapest.exact_total(shape, best_of, alternative) - cheapest.cost_at(best_of, problem)
@@ -97,10 +97,10 @@ proof fn rises_add_up(
   claim ranks.extra_of(problem, version)
     == slack(shape, best_of, problem, made.alternative) + ranks.extras(shape, made).sum()
 
-  origin = queue.origins[version]
+  candidate = queue.accepted[version]
   extras = ranks.extras(shape, made)
-  prove ranks.has_price(shape, best_of, problem, queue.found, origin)
-  if origin.advance is some(advance) {
+  prove ranks.has_price(shape, best_of, problem, queue.found, candidate)
+  if candidate.advance is some(advance) {
     before = ranks.extras(shape, queue.found[advance.version].derivation)
     rises_add_up(ranks, shape, best_of, problem, advance.version)
     prove extras == before.with_item_at(advance.need, extras[advance.need])

@@ -112,8 +112,8 @@ proof fn needs_are_found(
     made.versions[at] < ranks.found_count(need)
   }
 
-  origin = queue.origins[version]
-  if origin.advance is some(advance) {
+  candidate = queue.accepted[version]
+  if candidate.advance is some(advance) {
     needs_are_found(ranks, shape, best_of, problem, advance.version)
   }
 }

@@ -23,14 +23,14 @@ spec fn was_proposed(found: [Found], next_need: Int, candidate: Candidate) -> Bo
   }
 }
 
-spec fn is_made_from(found: [Found], version: Int, origin: Candidate) -> Bool {
+spec fn is_made_from(found: [Found], version: Int, candidate: Candidate) -> Bool {
   if not (0 <= version < found.size) { return false }
   made = found[version].derivation
-  advance =
-    origin.advance else return made.alternative == origin.alternative and is_unmoved_after(made, -1)
+  advance = candidate.advance
+    else return made.alternative == candidate.alternative and is_unmoved_after(made, -1)
   if advance.version >= version { return false }
   before = found[advance.version].derivation.versions
-  made.alternative == origin.alternative
+  made.alternative == candidate.alternative
     and made.versions.size == before.size
     and every need, each in made.versions {
       each == before[need] + if need == advance.need { 1 } else { 0 }
@@ -45,7 +45,7 @@ proof fn solutions_differ(queue: Queue, a: Int, b: Int) {
   decreases a
   claim a == b
 
-  all = queue.origins + queue.candidates.items()
+  all = queue.accepted + queue.candidates.items()
   if all[a].advance is some(left) {
     prove queue.found[a].derivation.versions[left.need] > 0
     if all[b].advance is some(right) {
