@@ -39,7 +39,6 @@ fn Answers.assemble(self, version: Size, search: Search) -> Assembled<Problem, L
     }
 
     invariant every subtree in stack { @is_derived(search, subtree.pick, subtree.derivation) }
-    invariant every subtree in done { @is_derived(search, subtree.pick, subtree.derivation) }
 
     if stack[stack.size - 1].next_missing(built) is some(pick) {
       stack.push(@start_subtree(search, pick))

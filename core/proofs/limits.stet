@@ -245,7 +245,7 @@ proof fn solution_belongs(
 
       // The true count of each need is within the span that the other was judged against.
       count_is_inside(survey.limit, given, survey.inside, join.left, left)
-      count_is_inside(survey.limit, given, survey.inside, join.right, right)
+      count_is_inside(survey.limit, given, survey.inside, join.right, right)  // And the other way.
     }
   }
 }

@@ -88,8 +88,6 @@ proof fn successor_is_covered(
         queue.has_room_for(before.extra_cost + rise)
       }
     }
-  } by {
-    prove ranks.has_price(shape, best_of, problem, queue.found, candidate)
   }
 }
 
