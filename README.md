@@ -1,7 +1,8 @@
 # recurrence
-A Stet package that takes a dynamic programming recurrence, described once, and gives its best solution, its count of solutions, ranked runners-up and the best solution through any choice. It can also narrow those solutions by conditions.
+Whoever writes a dynamic program soon needs a second version of it, to count the answers or recover the choices. With this Stet package you describe the recurrence once. It then gives you the best solution, the count of solutions, the ranked runners-up and the best solution through any choice. It can also narrow the solutions by conditions.
 
-Add it with `stet add PATH/TO/THIS/FOLDER local/recurrence`. Then describe each subproblem as labeled alternatives, each with a cost and the subproblems that it needs:
+## Getting started
+In your project, run `stet add PATH/TO/THIS/FOLDER local/recurrence`. Save this as src/main.stet, and run `stet run src/main.stet`. It prints what its comments say.
 
 ```stet
 import local/recurrence { Alternatives }
@@ -29,41 +30,35 @@ fn main() {
   if solutions.extra_cost(6, "pay 4") is some(extra) { Console.print("{extra} more") }  // 1 more
 }
 ```
-To pass a closure, name the two types: `recurrence.solve<Int, Text>(6, (amount, edit ways) => …)`. demo/main.stet is a longer example, whose trees branch.
+To pass a closure, name the two types, as in `recurrence.solve<Int, Text>(6, (amount, edit ways) => …)`. demo/main.stet is a longer example, whose trees branch.
 
 ## Describing a recurrence
-- Subproblems and labels are any values that can be map keys and can be shown, such as numbers, text, tuples, lists, variants and `data` records.
-- A cost is an Int, and the lowest total wins. To maximize, negate the costs. For fractions, scale them.
-- An alternative with no needs is a base case. A subproblem with no alternatives is a dead end, so you never need an "infinite" cost.
-- A subproblem that's needed twice is solved and paid for twice.
-- The goal has to reach finitely many subproblems. To set a limit of your own, fail in your function, and `solve` passes the failure on.
+Your function is given a subproblem, and adds its alternatives. Each has a label, a cost and the subproblems that it needs. Subproblems and labels can be any values that work as map keys and can be shown.
 
-| `solve` fails with | When |
-|-|-|
-| `Loop` | A subproblem depends on itself. It reads "the recurrence depends on itself: 2 -> 3 -> 4 -> 2". |
-| `RepeatedLabel` | Two alternatives of one subproblem have the same label. |
-| `CostOverflow` | A subproblem's best cost doesn't fit in an Int. `ranked`, `top`, `runner_up` and `best_through` also fail with it if the cost of their tree, or of a subtree, doesn't fit. |
+A cost is an Int, and the lowest total wins, so negate your costs to maximize, and scale any fractions. An alternative with no needs is a base case. A subproblem with no alternatives is a dead end, so you never need an "infinite" cost. A subproblem that's needed twice is solved and paid for twice.
+
+The goal has to reach finitely many subproblems. To set a limit, fail in your function, and `solve` passes the failure on. It also has three failures of its own:
+- `Loop` shows a subproblem that depends on itself, as in "the recurrence depends on itself: 2 -> 3 -> 4 -> 2".
+- `RepeatedLabel` means that two alternatives of one subproblem have the same label.
+- `CostOverflow` means that a subproblem's best cost doesn't fit in an Int. You also get it if you ask for a dearer tree whose cost, or a subtree's, doesn't fit.
 
 ## Asking about it
 | `Solutions` | Returns |
 |-|-|
 | `best()`, `best_cost()` | The cheapest tree or its cost, or none if there's no solution |
 | `count()`, `count_best()` | How many solutions there are, or how many tie for best, as an exact `big.Nat` |
-| `ranked()`, `top(k)` | An iterator over all the trees, cheapest first and worked out on demand, or a list of the first k |
-| `runner_up()` | The cheapest tree that costs strictly more than the best, or none if there's no solution or they all tie. If several have that cost, it's the same one each time. |
-| `margin()` | How much more that tree costs than the best, as an i128, without building it. It's none in the same cases. |
-| `best_through(problem, label)` | The cheapest tree that makes that choice, or none if no solution does |
-| `extra_cost(problem, label)` | How much more that tree costs than the best, as an i128 |
-| `choices(problem)` | Each of a subproblem's alternatives, with its extra cost |
+| `ranked()`, `top(k)` | An iterator that works out the trees on demand, from `best` upward, or a list of the first k |
+| `runner_up()` | The cheapest tree that costs strictly more than the best, or none. It's the same one each time. |
+| `best_through(problem, label)` | The cheapest tree that makes that choice, or none. It's `best` if that makes the choice. |
+| `margin()`, `extra_cost(problem, label)` | How much more those two trees cost than the best, as an i128, without building them |
+| `choices(problem)` | A `Choice` for each alternative, with its `label`, `own_cost` and `extra_cost` |
 | `problems()` | Every subproblem that the goal reaches |
 | `evaluate(weigh, times, plus)` | A sum of products of your own, such as a count by a modulus or a total probability |
 
-A `Choice` has `label`, `own_cost` and `extra_cost`. It prints with its label as a tree shows it, as in `Choice { label: pay 1, own_cost: 1, extra_cost: some(1) }`.
-
-A `Tree` has `problem()`, `label()`, `own_cost()`, `cost()` and `children()`, and can be compared and shown. `walk()` visits its subtrees, and `labels()` lists their labels. A subtree that occurs many times is stored once, but those two calls and the tree's text spell out every occurrence.
+A `Tree` has `problem()`, `label()`, `own_cost()`, `cost()` and `children()`, and can be compared and printed. `walk()` visits its subtrees, and `labels()` lists their labels. A subtree that occurs many times is stored once, but those two calls and the tree's text spell out every occurrence. A `Choice` prints with its label as a tree shows it.
 
 ## Narrowing
-`narrow` keeps the solutions that meet every one of a list of conditions. It leaves the original as it was, and never expands your recurrence again.
+`narrow` keeps the solutions that meet all of a list of conditions. It leaves the original as it was, and never expands your recurrence again.
 
 ```stet
 import local/recurrence { Alternatives, Condition, forbid, insist }
@@ -87,56 +82,42 @@ fn main() {
   Console.print("{again.count()} ways")  // 3 ways
 }
 ```
-A `Condition { test, least, most }` says how many times a solution may make the choices that its test marks, counting every occurrence in the tree. `least` is 0 and there's no `most` unless you give them. `forbid(test)` means never, and `insist(test)` means at least once.
+A `Condition { test, least, most }` says how many times a solution may make the choices that its test marks, counting every occurrence. By default `least` is 0 and there's no `most`. `forbid` means never, and `insist` means at least once. A test is any value of yours, and the second argument of `narrow` runs it once on each alternative. Your program can't print a whole `Condition` whose test holds text or a list, but it can print its fields.
 
-A test is any value of yours, such as a label, a range of projects, or a variant if you have several kinds. The second argument of `narrow` runs it on a subproblem and a label, and may be a closure. Your program can't print a whole `Condition` whose test holds text or a list, but it can print the three fields.
+The result is a `Narrowed`, which has all the methods of `Solutions`. If nothing meets the conditions, its count is 0 and it has no best. If the best tree meets them, it's still the best. Other ties fall in a fixed but unspecified order, and an empty list changes nothing.
 
-The result is a `Narrowed`, which has all the methods of `Solutions`, including `narrow`, and gives the same type of `Tree`.
-- The margin and extra costs are measured from the narrowed best. `problems` and `choices` stay whole, with no extra cost for an alternative that no remaining solution chooses.
-- `evaluate` never weighs such an alternative, and may weigh the others many times. It needs values that can be copied.
-- If the best tree meets the conditions, it's still the best. Other ties fall in a fixed but unspecified order, and an empty list changes nothing.
-- A dearer solution stays even if its cost doesn't fit in an Int. It's counted, its margin and extra costs are exact, and its tree is only refused when you ask for it.
-- If nothing meets the conditions, the count is 0 and there's no best.
+The margin and extra costs are measured from the narrowed best. `problems` and `choices` stay whole, but an alternative that no remaining solution chooses has no extra cost. `evaluate` never weighs such an alternative, may weigh the others many times, and needs values that can be copied.
 
-| `narrow` fails with | When |
-|-|-|
-| `InvalidBounds` | A condition has a negative bound, or a least above its most. It gives that condition's position, from 0. |
-| `CostOverflow` | The cost of the best tree that's left, or of one of its subtrees, doesn't fit in an Int. It may also fail if a subtree of any solution that's left costs more than a million times the largest Int. |
-| Your own failure | Your test fails. |
+`narrow` passes on your test's failure, and has two of its own:
+- `InvalidBounds` gives the position, from 0, of the first condition with a negative bound or a least above its most.
+- `CostOverflow` means that the cost of the best tree that's left, or of one of its subtrees, doesn't fit in an Int. You may also get it if a subtree of any solution that's left costs more than a million times the largest Int. Short of that, a dearer solution is counted and has exact extra costs, and its tree is only refused when you ask for it.
 
-### Which conditions are expensive
-Each test is run once on each alternative. Beyond that:
-- **Forbidding is cheap.** Any number of things together take about as long as `solve`.
-- **Each other bound takes a pass over the table,** which is about half a `solve` if the table doesn't grow. That's all that a bound costs if no solution can reach it, or if every solution meets it.
-- **A bound that's within reach splits the table.** A bound of k makes up to k + 1 copies of a subproblem, and up to (k + 1)² of an alternative for each need after its first. So on a large table even a bound of 10 can take a gigabyte, as the next section shows.
-- **A bound that's within reach can also slow `evaluate` far more than that.** If an alternative has very many needs and your values grow, as text and lists do, the product so far is copied at each need where the count may change. So the time grows with the square of the needs. The shortest text of a plan with 300,000 items takes under 0.1 s before narrowing, and about 0.1 s after forbidding a choice or a bound that's out of reach. With at most one of all the items replaced, it takes a minute and a half.
-- **Conditions that overlap multiply.** A subproblem is only split where marked choices can be made both inside it and outside it. So limits on separate stretches of a sequence are cheap, but insisting on 20 labels that can each occur anywhere makes up to 2^20 copies.
+## What's proved
+`solve` copies your recurrence into a table, and a solution here is a solution of that table. Before narrowing, these are proved:
+- The search starts at your goal and never asks for a subproblem twice. A table with a loop or a repeated label is never accepted.
+- Every tree that you're given is a solution, and each of its subtrees costs the sum of its alternatives.
+- No solution is cheaper than `best_cost`, and `best` costs exactly that.
+- The ranking and `top` go from the cheapest up, and never repeat or skip a solution.
+- `margin` is the gap to the next higher cost that a solution has, and `runner_up` costs that much more than the best.
+- `best_through` is a cheapest solution that makes its choice, and costs `extra_cost` more than the best. Where it fails with `CostOverflow`, `extra_cost` is only proved not to be too high.
+- `choices` lists just the subproblem's alternatives, with their own and extra costs.
+- Each of those answers is none only when there's no such solution.
 
-Bounds are applied from the smallest up. To apply a strict one first, narrow by it alone, and then narrow the result.
+Less is proved after narrowing. The narrowed table has exactly those solutions that meet every condition, once each, however often you narrow it. Its `best_cost` and `margin` are right for those solutions. The check for `InvalidBounds` refuses just the lists with bad bounds, and names the first bad condition.
 
-test/projects.stet chooses among 100 projects, with 710,016 subproblems. `solve` takes 0.4 s, forbidding ten projects 0.3 s, and that together with ten insisted on and at most three of another twenty 2.6 s.
+The proofs are about calls that return, so they don't show that a call ends, doesn't panic, or fails only when it should. They rely on Stet's standard library and its `graph` package, and are checked for a few types of subproblem and label, not for every type. The search for a loop isn't proved, but each loop is checked against the table before it's shown.
 
-### How much memory a bound takes
-**Allow about 100 bytes for each alternative of your table, times k + 1 for a bound of k that's within reach.** That's roughly k + 1 times the memory of `solve`. It's less where only part of the table can reach the bound.
+## What's only tested
+- The proofs can't see your functions. So it's only tested that each expansion calls yours once, that the table holds what it gave, and that a condition marks what your test says.
+- `count`, `count_best` and `evaluate` are only tested.
+- After narrowing, every tree, `extra_cost` and `choices` are only tested. So it isn't proved that a tree you're given meets your conditions.
+- It's only tested that `narrow` checks the bounds, and that `Loop` and `CostOverflow` come only when they should.
+- The order of ties and of `choices`, the walking, comparing and printing of trees, and all that's said below about depth, time and memory are only tested or measured.
 
-Aligning two random sequences of 600 letters, from an alphabet of four, has 1.1 million alternatives. Solving it takes about 0.1 GB.
+The tests compare the answers with a list of every solution, on small random recurrences with ordinary and extreme costs, and with a tally on wider ones. They also run both examples above from a program that imports the package.
 
-| Replacements | By the rule | Measured peak |
-|-|-:|-:|
-| At most 10 | 1.2 GB | 1.2 GB |
-| At most 30 | 3.4 GB | 3.0 GB |
-| At most 100 | 11 GB | 7.1 GB |
-
-Where bounds overlap, multiply by each one's k + 1. Where alternatives have several needs, count each of those as up to k + 1 alternatives for each need after its first. A chain of 100 matrices has 167,000 alternatives with two needs each, and takes 0.01 GB to solve, 0.4 GB with a bound of 10 and 1.6 GB with a bound of 20. `narrow` has no limit of its own, so try a small bound first.
-
-## Size and speed
-Nothing recurses, so depth is no problem. `solve` takes time and memory in proportion to the table, and each tree roughly in proportion to its distinct subtrees. The `graph` package, which orders the table, numbers subproblems and needs in 32 bits.
-
-`margin` and `runner_up` each take one pass over the table, however many solutions tie, and `runner_up` then builds its tree.
-
-A loop over `ranked()` keeps memory for every tree that it has passed, even if you keep none of them. Aligning two random sequences of 600 letters takes 0.5 GB by the 10,000th tree, and 5.3 GB by the 100,000th.
-
-`extra_cost` and `best_through` look through the subproblem's labels one by one. To ask about all of them, use `choices`.
+## Time and limits
+Nothing recurses, so depth is no problem. Subproblems and needs are numbered in 32 bits. `solve` takes time and memory in proportion to the table, and a tree roughly in proportion to its distinct subtrees. `margin` and `runner_up` each take one pass over the table, however many solutions tie. `extra_cost` and `best_through` look through a subproblem's labels one by one, so use `choices` to ask about them all.
 
 test/large.stet gave these times on one core. A hand-written loop that finds only the best cost is about 100 times faster than `solve`.
 
@@ -146,54 +127,29 @@ test/large.stet gave these times on one core. A hand-written loop that finds onl
 | A chain of 299 matrices | 45,000 | 4.5 million | 0.5 s | 0.5 s | 0.04 s | 0.1 s for 1,000 |
 | A path a million deep | 1 million | 2 million | 0.1 s | 0.1 s | 0.01 s | 1 s and 1 GB for 3 |
 
-### The memory of counts and sums of products
-`count`, `count_best` and `evaluate` keep a subproblem's value until everything that needs it is done. They choose an order that holds few values at once, with or without narrowing. So a recurrence that goes stage by stage holds only a few stages, however you order its alternatives. Solving and counting 400,000 steps with a coupon that can be used once takes 0.2 GB.
+Forbidding any number of choices takes about as long as `solve`. Each other bound takes about half that again, if no solution can reach it or every solution meets it. A bound that's within reach splits the table, and costs much more. Bounds are applied from the smallest up, so to apply a strict one first, narrow by it alone.
 
-These shapes still need much more than their table, if their values are large:
-- **One subproblem needs very many.** A goal that may start anywhere needs every subproblem, so it keeps them all. On a chain of 200,000 with two ways at each link, that takes `count` from under 0.1 GB to 2.6 GB, and twice the length takes four times as much.
-- **Values are needed again much later,** as when one chain draws on another in the opposite direction. At 200,000 links, that takes 2.6 GB too.
-- **Several chains draw on a common one, and are out of step** whether you count from the goal or from the base cases. A lean order may exist and not be found, so there the order of your alternatives can still matter.
-- **A value is huge by itself.** An exact count can be astronomically long where a recurrence branches at every level.
+Such a bound can also slow `evaluate` greatly, if an alternative has very many needs and your values grow, as text does. The time then grows with the square of the needs. The shortest text of a plan with 300,000 items takes about 0.1 s, but a minute and a half if at most one item may be replaced.
 
-Count those by a modulus.
+## Memory
+### Bounds
+**Allow about 100 bytes for each alternative, times k + 1 for a bound of k that's within reach.** It's less where only part of the table can reach the bound. `narrow` has no limit of its own, so try a small bound first.
 
-## What's proved
-`solve` copies your recurrence into a table, and a *solution* here is a solution of that table. These are proved of `solve` and its `Solutions`, before any narrowing:
-- The search starts at your goal, and never asks for a subproblem to be expanded twice.
-- A table with a loop is never accepted, and nor is one in which a subproblem has two alternatives with the same label.
-- In every tree and subtree, the cost is its alternative's own cost plus the costs of its children.
-- Each tree from `best`, `ranked`, `top`, `runner_up` and `best_through` is a solution. All the way down, it has the table's subproblems, labels and costs, and a child for each need.
-- No solution is cheaper than `best_cost`, and `best` costs exactly that. Both are none just when there's no solution.
-- No two trees of one ranking, or of one call of `top`, have the same tree of labels, and none is cheaper than one before it.
-- The ranking skips nothing. No solution that it has yet to give is cheaper than one that it has given, and it only ends when it has given them all. `top(k)` gives the k cheapest, or all of them if there are fewer.
-- `margin` is the gap between the best cost and the next higher cost that a solution has, and `runner_up` costs exactly that much more than the best. Both are none just when no solution costs more than the best.
-- `best_through` makes its choice, and no solution that makes it is cheaper. It costs exactly `extra_cost` more than the best, and is none just when no solution makes the choice.
-- `choices` has all of a subproblem's alternatives and no others, each with its own cost and its `extra_cost`.
+Aligning two random sequences of 600 letters has 1.1 million alternatives, and takes 0.1 GB to solve. Allowing at most 10 replacements takes 1.2 GB, at most 30 takes 3.0 GB, and at most 100 takes 7.1 GB.
 
-`narrow` runs your tests, and builds a second table from their answers. Less is proved of a `Narrowed`:
-- Its table has exactly those of your solutions that meet every condition, however many times it has been narrowed: none that breaks one, none missing and none twice.
-- Its `best_cost` is the lowest cost among the solutions that are left. It's none just when no solution is left.
-- Its `margin` is the gap between that cost and the next higher one among them. It's none just when they have no higher cost.
-- The check for `InvalidBounds` refuses a list just when a condition has bad bounds, and names the first such condition. That `narrow` runs this check is only tested.
+An alternative with several needs counts as up to k + 1 alternatives for each need after its first. So a chain of 100 matrices, with 167,000 alternatives of two needs each, takes 0.01 GB to solve, 0.4 GB with a bound of 10 and 1.6 GB with a bound of 20.
 
-### Where the proofs stop
-- They're about the calls that return. They don't show that a call ends, that it doesn't panic, or that it fails only when it should.
-- They can't see the calls of your own functions. So it's only tested that each expansion calls your function just once, that the table holds what it gave, and that a condition marks the choices that your test says it does.
-- `count`, `count_best` and `evaluate` are only tested, with or without narrowing.
-- After narrowing, `best`, `ranked`, `top`, `runner_up`, `best_through`, `extra_cost` and `choices` are only tested. So it isn't proved that a tree you're given meets your conditions.
-- Where `best_through` fails with `CostOverflow`, `extra_cost` is only proved not to be too high.
-- They rely on what Stet's standard library claims, and on the `graph` package, which orders the table.
-- They're checked for a few types of subproblem and label, such as Int and the demo's, and not for every type.
+Where bounds overlap, multiply by each one's k + 1. A subproblem is only split where marked choices can be made both inside and outside it. So limits on separate stretches of a sequence are cheap, but insisting on 20 labels that can each occur anywhere makes up to 2^20 copies.
 
-## What's checked at run time
-Before a loop is shown, each of its links is looked up in the table, and `solve` would panic rather than show a false one. That check is proved, and so is that the `Loop` names the subproblems that were checked. The search that finds the loop isn't.
+### Rankings
+A loop over `ranked()` keeps memory for every tree that it has passed, even if you keep none of them. Aligning two random sequences of 600 letters takes 0.5 GB by the 10,000th tree, and 5.3 GB by the 100,000th.
 
-## What's only tested
-- These are compared with a list of every solution, on small random recurrences: that `solve` accepts them, that the table holds just the alternatives and costs that you gave, that the ranking starts with `best`, that `top` gives its start, that `best_through` is `best` where that makes the choice, that `runner_up` gives the same tree again, the counts, the order of `choices`, `walk`, when two trees are equal, and what `evaluate` returns and weighs.
-- So are recurrences with costs at the ends of an Int's range. Each best cost, count, rank, margin and extra cost is exact, and `CostOverflow` only comes from a cost that really doesn't fit.
-- Wider recurrences, with too many solutions to list, are compared with a tally of their solutions by cost.
-- Random conditions, given at once or in turns, are compared with a filtered list of every solution, with ordinary costs, extreme ones and last resorts. That covers `best`, the ranking, `runner_up`, `margin`, `best_through`, the counts, the extra costs, `choices`, `evaluate`, that the best tree is kept, and that `narrow` only fails with `CostOverflow` for a cheapest solution that's left, and never if the best before it is left. On wider recurrences, the narrowed count is compared with a tally.
-- On random recurrences that run in a few lanes, with their alternatives shuffled, `evaluate` holds a number of values that doesn't depend on their length, narrowed or not. test/coupon.stet measures the memory of the counts.
-- On random recurrences with wide alternatives, forbidding or a bound that's out of reach makes `evaluate` allocate at most four times as much. test/long_text.stet times it on 300,000 needs.
-- On random recurrences, just the reachable subproblems are expanded, once each, and `solve` fails with `Loop` exactly when there is one.
-- Examples cover ties, the failure for a repeated label, a tree's text and `labels`, that `evaluate` frees its values as it goes, trees with 2^100 leaves, a runner-up behind 2^200 ties and recurrences a million deep. For narrowing, they cover bounds up to the largest Int, the limit of a million times that on a subtree's cost, a depth of 100,000 and an alternative with 50,000 needs. The two examples above are run in a program that imports the package, and so is the printing of choices with many kinds of label.
+### Counts and sums of products
+`count`, `count_best` and `evaluate` keep a subproblem's value until its last use, and choose an order that holds few values at once. A recurrence that goes stage by stage holds only a few stages, however you order its alternatives, so counting 400,000 steps with a one-time coupon takes 0.2 GB. Four shapes still need much more if their values are large, so count them by a modulus:
+- One subproblem needs very many, as a goal that may start anywhere does. On a chain of 200,000 with two ways at each link, `count` takes 2.6 GB, and twice the length takes four times as much.
+- Values are needed again much later, as when one chain draws on another in the opposite direction. That also takes 2.6 GB at 200,000 links.
+- Several chains draw on a common one, and are out of step from both ends. There the order of your alternatives can still matter.
+- A value is huge by itself, as an exact count can be where a recurrence branches at every level.
+
+## Working on the package
+Start at recurrence.stet, which has `solve`. solutions.stet and narrowed.stet declare the answers and their claims, answers.stet works them out for both, and narrowing.stet explains how conditions are applied. The searches in core/ work on numbers alone. NOTES.md has the rules to keep. To check a change, run `stet prove --thorough` and then `stet test --thorough --scripts`.
