@@ -3,7 +3,7 @@
 
 import recurrence { Condition, forbid }
 import unix { Process }
-import ./support/texts { join, shorter }
+import /tests/texts { join, shorter }
 
 const item_count = 300_000
 const goal = -1

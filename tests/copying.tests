@@ -3,7 +3,7 @@
 import random
 import recurrence { Condition, forbid }
 import sim
-import /test/support/texts { join, shorter }
+import ./texts { join, shorter }
 import ./model { Model, Way }
 
 const item_count = 50
