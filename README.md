@@ -82,15 +82,15 @@ fn main() {
   Console.print("{again.count()} ways")  // 3 ways
 }
 ```
-A `Condition { test, least, most }` says how many times a solution may make the choices that its test marks, counting every occurrence. By default `least` is 0 and there's no `most`. `forbid` means never, and `insist` means at least once. A test is any value of yours, and the second argument of `narrow` runs it once on each alternative. Your program can't print a whole `Condition` whose test holds text or a list, but it can print its fields.
+A `Condition { test, least, most }` says how many times a solution may make the choices that its test marks, counting every occurrence. By default `least` is 0 and there's no `most`. `forbid` means never, and `insist` means at least once. A test is any value of yours. The second argument of `narrow`, which may be a closure, runs it once on each alternative. Your program can't print a whole `Condition` whose test holds text or a list, but it can print its fields.
 
-The result is a `Narrowed`, which has all the methods of `Solutions`. If nothing meets the conditions, its count is 0 and it has no best. If the best tree meets them, it's still the best. Other ties fall in a fixed but unspecified order, and an empty list changes nothing.
+The result is a `Narrowed`, which has all the methods of `Solutions` and gives the same type of `Tree`. If nothing meets the conditions, its count is 0 and it has no best. If the best tree meets them, it's still the best. Other ties fall in a fixed but unspecified order, and an empty list changes nothing.
 
 The margin and extra costs are measured from the narrowed best. `problems` and `choices` stay whole, but an alternative that no remaining solution chooses has no extra cost. `evaluate` never weighs such an alternative, may weigh the others many times, and needs values that can be copied.
 
 `narrow` passes on your test's failure, and has two of its own:
 - `InvalidBounds` gives the position, from 0, of the first condition with a negative bound or a least above its most.
-- `CostOverflow` means that the cost of the best tree that's left, or of one of its subtrees, doesn't fit in an Int. You may also get it if a subtree of any solution that's left costs more than a million times the largest Int. Short of that, a dearer solution is counted and has exact extra costs, and its tree is only refused when you ask for it.
+- `CostOverflow` means that the cost of the best tree that's left, or of one of its subtrees, doesn't fit in an Int. You may also get it if a subtree of any solution that's left costs more than a million times the largest Int. Short of that, a dearer solution is counted, the margin and extra costs are exact, and its tree is only refused when you ask for it.
 
 ## What's proved
 `solve` copies your recurrence into a table, and a solution here is a solution of that table. Before narrowing, these are proved:
