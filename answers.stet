@@ -9,7 +9,7 @@ part of recurrence
 type Answers<Problem: Key + Copy + Owned + Shown, Label: Key + Copy + Owned + Shown> {
   table: read Table<Problem, Label>,
   // The shape that's searched, which is the table's own or a refinement's. The next three fields,
-  // and every Step and Pick, are in its numbers.
+  // and what the searches find, are in its numbers.
   shape: read Hypergraph,
   bottom_up: [u32],
   best_of: [Cheapest?],
